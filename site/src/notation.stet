@@ -1,0 +1,60 @@
+// Sets and chains as short texts, for links, for saving and for writing puzzles down.
+//
+// A tooth is the first letter of its shape. A set such as "srd-s.r-rdr" gives each segment's left
+// and right teeth, from the bottom up. A chain such as "ABa" names segments by their letters, in
+// lower case for one that's turned.
+import ./segment { Label, Run, Segment, Tooth, both_ways }
+
+const letters = "ABCDE"
+
+pub fn letter(label: Label) -> Str { letters[label..label + 1] }
+
+fn tooth_code(tooth: Tooth) -> Str { tooth.name[..1] }
+
+fn piece_code(piece: Segment) -> Text {
+  if piece.is_turned { letter(piece.label).lower_ascii() } else { letter(piece.label) }
+}
+
+pub fn write_teeth(teeth: [Tooth]) -> Text { teeth.map(tooth => tooth_code(tooth)).join("") }
+
+pub fn write_set(segments: [Segment]) -> Text {
+  segments.map(segment => "{write_teeth(segment.left)}-{write_teeth(segment.right)}").join(".")
+}
+
+pub fn write_chain(chain: [Segment]) -> Text { chain.map(piece_code).join("") }
+
+fn read_run(text: Str) -> Run? {
+  var teeth = List<Tooth>()
+  for code in text.chars {
+    teeth.push(try Tooth.all.first_where(tooth => tooth_code(tooth) == "{code}"))
+  }
+
+  Run.of(teeth)
+}
+
+fn read_segment(label: Label, text: Str) -> Segment? {
+  (left_text, right_text) = text.cut('-')
+  left = try read_run(left_text)
+  right = try read_run(try right_text)
+  if left.size == right.size { return none }
+  Segment { label, left, right }
+}
+
+pub fn read_set(text: Str) -> List<Segment>? {
+  var segments = List<Segment>()
+  for part in text.split('.') {
+    segments.push(try read_segment(try Label.of(segments.size), part))
+  }
+
+  segments
+}
+
+pub fn read_chain(segments: [Segment], text: Str) -> List<Segment>? {
+  pieces = both_ways(segments)
+  var chain = List<Segment>()
+  for code in text.chars {
+    chain.push(try pieces.first_where(piece => piece_code(piece) == "{code}"))
+  }
+
+  chain
+}

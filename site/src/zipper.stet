@@ -1,0 +1,89 @@
+// The rules of the game: how far the slider climbs, what's left over, and when the zipper closes.
+import ./segment { Segment, Side, Tooth }
+
+// A chain is a list of segments, from the bottom up. These are its complete lists of teeth.
+pub spec fn left_teeth(chain: [Segment]) -> [Tooth] { chain.flat_map(segment => segment.left) }
+pub spec fn right_teeth(chain: [Segment]) -> [Tooth] { chain.flat_map(segment => segment.right) }
+
+pub spec fn is_solution(chain: [Segment]) -> Bool {
+  left_teeth(chain) == right_teeth(chain) and left_teeth(chain).size > 0
+}
+
+// Counts the pairs of teeth that agree, from the bottom up to the first mismatch.
+pub fn count_agreeing(left: [Tooth], right: [Tooth]) -> Size {
+  claim result <= left.size and result <= right.size
+  claim every row in 0..result { left[row] == right[row] }
+  claim result == left.size or result == right.size or left[result] != right[result]
+
+  rows = min(left.size, right.size)
+  for row in 0..rows {
+    if left[row] != right[row] { return row }
+  }
+
+  rows
+}
+
+// `slider` is the number of pairs of teeth that the slider has joined.
+pub type Zipper {
+  pub readonly left: List<Tooth>,
+  pub readonly right: List<Tooth>,
+  pub readonly slider: Size,
+}
+  // The slider never passes a mismatch, or the end of a tape.
+  claim @slider <= @left.size and @slider <= @right.size
+  claim every row in 0..@slider { @left[row] == @right[row] }
+  // Nothing else stops it.
+  claim @slider == @left.size or @slider == @right.size or @left[@slider] != @right[@slider]
+
+pub fn Zipper.new(chain: [Segment]) -> Zipper {
+  claim result.left == left_teeth(chain) and result.right == right_teeth(chain)
+
+  left = chain.flat_map(segment => segment.left)
+  right = chain.flat_map(segment => segment.right)
+  slider = count_agreeing(left, right)
+  Zipper { left, right, slider }
+}
+
+pub fn Zipper.teeth(self, side: Side) -> [Tooth] {
+  if side == :left { @left } else { @right }
+}
+
+// The length of the longer tape.
+pub fn Zipper.rows(self) -> Size { max(@left.size, @right.size) }
+
+// What stopped the slider. While the zipper is open, `tail` is what the side that's `behind` needs.
+pub type State =
+  | empty
+  | open(behind: Side, tail: List<Tooth>)
+  | jammed(left: Tooth, right: Tooth)
+  | closed
+
+pub fn Zipper.state(self) -> State {
+  claim (result is :closed) == (@left == @right and @left.size > 0)
+  claim match result {
+    :empty => @left.is_empty() and @right.is_empty()
+    :open(:left, tail) => tail.size > 0 and @left + tail == @right
+    :open(:right, tail) => tail.size > 0 and @right + tail == @left
+    :jammed(left, right) =>
+      left != right and @left.get(@slider) == left and @right.get(@slider) == right
+    :closed => @slider == @left.size
+  }
+
+  match (@left.get(@slider), @right.get(@slider)) {
+    (some(left), some(right)) => :jammed(left, right)
+    (some(_), none) => :open(:right, @left[@slider..])
+    (none, some(_)) => :open(:left, @right[@slider..])
+    (none, none) => if @slider == 0 { :empty } else { :closed }
+  }
+}
+
+pub fn closes(chain: [Segment]) -> Bool {
+  claim result == is_solution(chain)
+
+  Zipper(chain).state() is :closed
+}
+
+// The page tells a player to take a jam back, so building on it must never be the way to win.
+pub proof fn a_jam_is_final(chain: [Segment], more: [Segment]) {
+  claim if Zipper(chain).state() is :jammed(_, _) { not is_solution(chain + more) }
+}
