@@ -50,6 +50,8 @@ pub fn read_set(text: Str) -> List<Segment>? {
 }
 
 pub fn read_chain(segments: [Segment], text: Str) -> List<Segment>? {
+  claim if result is some(chain) { chain.all(piece => both_ways(segments).has(piece)) }
+
   pieces = both_ways(segments)
   var chain = List<Segment>()
   for code in text.chars {

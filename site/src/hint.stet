@@ -1,0 +1,86 @@
+// Finds a way to close the zipper that keeps as much as it can of the player's own chain.
+import ./puzzle { Puzzle }
+import ./search { search }
+import ./segment { Segment }
+import ./tail { is_made_of }
+import ./zipper { is_solution }
+
+const hint_budget = 3000
+
+// The first `keep` segments of the player's chain, and then `more`, close the zipper.
+pub data Route { keep: Size, more: List<Segment> }
+
+pub type Hint =
+  // The chain can be closed from where it is.
+  | go_on(more: List<Segment>)
+  // `is_dead_end` is false if the search only ran out, so the whole chain might still close.
+  | go_back(keep: Size, is_dead_end: Bool)
+  | impossible
+  | undecided
+
+spec fn leads_home(puzzle: Puzzle, chain: [Segment], route: Route) -> Bool {
+  route.keep <= chain.size
+    and is_solution(chain[..route.keep] + route.more)
+    and is_made_of(puzzle.pieces, route.more)
+}
+
+pub fn hint(puzzle: Puzzle, chain: [Segment]) -> Hint {
+  claim if result is :go_on(more) {
+    is_solution(chain + more) and is_made_of(puzzle.pieces, more)
+  }
+
+  claim if result is :go_back(keep, _) {
+    keep < chain.size
+      and any route: Route { route.keep == keep and leads_home(puzzle, chain, route) }
+  }
+
+  claim if result is :go_back(_, true) {
+    every more: List<Segment> {
+      if is_made_of(puzzle.pieces, more) { not is_solution(chain + more) }
+    }
+  }
+
+  claim (result is :impossible) == (puzzle.verdict is :impossible)
+  claim if puzzle.garment is not none { result is :go_on(_) | :go_back(_, _) }
+
+  if puzzle.verdict is :impossible { return :impossible }
+  known = puzzle.solution().map(solution => rejoin(chain, solution))
+  if known is some(route) and route.keep == chain.size { return :go_on(route.more) }
+  verdict = search(puzzle.pieces, chain, hint_budget)
+  if verdict is :closable(more) { return :go_on(more) }
+  route = keep_more(puzzle, chain, known else return :undecided)
+  prove leads_home(puzzle, chain, route)
+  :go_back(route.keep, verdict is :impossible)
+}
+
+// The route that goes back to where the chain left a known solution.
+fn rejoin(chain: [Segment], solution: [Segment]) -> Route {
+  claim result.keep <= chain.size and chain[..result.keep] + result.more == solution
+
+  shared = min(chain.size, solution.size)
+  for at in 0..shared {
+    if chain[at] != solution[at] { return Route { keep: at, more: solution[at..] } }
+  }
+
+  Route { keep: shared, more: solution[shared..] }
+}
+
+// If a chain can be closed, so can any part that it begins with. So halving finds the longest such
+// part in a few searches, however long the chain is.
+fn keep_more(puzzle: Puzzle, chain: [Segment], take known: Route) -> Route {
+  proved require known.keep < chain.size and leads_home(puzzle, chain, known)
+  claim result.keep < chain.size and leads_home(puzzle, chain, result)
+
+  var best = known, too_many = chain.size
+  while too_many - best.keep > 1 {
+    invariant best.keep < too_many <= chain.size and leads_home(puzzle, chain, best)
+
+    keep = (best.keep + too_many) / 2
+    match search(puzzle.pieces, chain[..keep], hint_budget) {
+      :closable(more) => best = Route { keep, more }
+      else => too_many = keep
+    }
+  }
+
+  best
+}
