@@ -1,5 +1,4 @@
 import ./helpers { chain_of, set_of }
-import ./notation
 import ./segment { both_ways }
 
 fn search_set(set: Str, budget: Size = 2000) -> Verdict {

@@ -1,0 +1,23 @@
+// Says what stopped the slider, and shows the unmatched tail.
+import ./teeth
+import ./words
+import ./zipper { Zipper }
+
+pub view Status(zipper: Zipper) {
+  state = zipper.state()
+
+  <div
+    class="reading"
+    class.jammed={state is :jammed(_, _)}
+    class.closed={state is :closed}
+    role="status"
+  >
+    <strong>{words.headline(state, zipper.slider)}</strong>
+    match state {
+      :empty => <span>"Teeth are read from the bottom up."</span>
+      :open(_, tail) => <teeth.Row teeth={tail}/>
+      :jammed(left, right) => <span>"A {left.name} tooth meets a {right.name} one."</span>
+      :closed => <span>"The two tapes end together."</span>
+    }
+  </div>
+}

@@ -1,0 +1,80 @@
+// One side of the zipper: its cloth, its tape and its teeth.
+import ./camera { Camera }
+import ./geometry { Opening, stretches, y_of }
+import ./segment { Segment, Side }
+import ./teeth
+import ./zipper { Zipper }
+
+const tape_inner = 12.0
+const tape_outer = 62.0
+const cloth_outer = 9000.0
+
+// The bare tape, and the cloth that it's sewn to.
+pub view Backing(side: Side, opening: Opening, camera: Camera) {
+  from = camera.bottom - 1.0
+  to = camera.top() + 1.0
+  cloth = opening.strip(side, from, to, tape_outer, cloth_outer)
+
+  <polygon class="tape" points={opening.strip(side, from, to, tape_inner, tape_outer)}/>
+  <polygon class="cloth" points={cloth}/>
+  <polygon fill="url(#twill)" points={cloth}/>
+  <polyline class="fold" points={opening.seam(side, from, to, tape_outer + 5.0)}/>
+  for distance in [tape_outer + 14.0, tape_outer + 23.0] key distance.to_fixed(0) {
+    <polyline
+      class="stitches"
+      points={opening.seam(side, from, to, distance)}
+      stroke-dashoffset={-y_of(from)}
+    />
+  }
+}
+
+// The segments' own stretches of tape and their teeth, from the segment at `first` upward.
+pub view Sewn(side: Side, chain: [Segment], opening: Opening, camera: Camera, first: Int = 0) {
+  for at, stretch in stretches(chain, side) key at {
+    if at < first or not camera.shows(stretch.from, stretch.to) { continue }
+    piece = chain[at]
+    from = F64(stretch.from) + 0.03
+    to = F64(stretch.to) - 0.03
+    middle = (from + to) / 2.0
+
+    <g class="sewn {side.name} dye-{piece.label}">
+      <polygon class="patch" points={opening.strip(side, from, to, tape_inner, tape_outer)}/>
+      <teeth.Letter piece={piece} x={opening.x_of(side, middle, 45.0)} y={y_of(middle)}/>
+      for i, tooth in piece.run(side) key i {
+        (x, y) = opening.tooth_at(side, stretch.from + i)
+        <g class="tooth" data-tooth={tooth.name} transform="translate({x} {y})">
+          <teeth.Clamped tooth={tooth} side={side}/>
+        </g>
+      }
+    </g>
+  }
+}
+
+// The outlines of the teeth that the side that's behind has to be given next.
+pub view Wanted(zipper: Zipper, opening: Opening, camera: Camera) {
+  :open(behind, tail) = zipper.state() else return
+
+  for i, tooth in tail key i {
+    row = zipper.slider + i
+    if not camera.shows(row, row + 1) { continue }
+    (x, y) = opening.tooth_at(behind, row)
+    (ahead_x, _) = opening.tooth_at(behind.other(), row)
+
+    <line class="guide" x1={x * 0.7} y1={y} x2={ahead_x * 0.7} y2={y}/>
+    <g class="outline {behind.name}" data-tooth={tooth.name} transform="translate({x} {y})">
+      <teeth.Head tooth={tooth} is_wanted/>
+    </g>
+  }
+}
+
+// A mark round the first pair of teeth that disagree.
+pub view Jam(zipper: Zipper, opening: Opening) {
+  if zipper.state() is not :jammed(_, _) { return }
+
+  (x, y) = opening.tooth_at(:right, zipper.slider)
+
+  <g class="jam" transform="translate(0 {y})">
+    <rect x={-x - 16.0} y="-16" width={2.0 * x + 32.0} height="32" rx="16"/>
+    <path d="M-5 -5 5 5M5 -5 -5 5"/>
+  </g>
+}

@@ -1,0 +1,56 @@
+// The puzzle's segments, each both ways up, as buttons that add a copy to the chain.
+import ./geometry { outward }
+import ./segment { Segment, Side }
+import ./teeth
+import ./words
+
+const tooth_spacing = 25.0
+
+pub view Tray(segments: [Segment], is_disabled: Bool, on.add: Segment) {
+  rows = segments.map(segment => max(segment.left.size, segment.right.size)).max() else 1
+
+  <div class="tray" role="group" aria-label="Segments" style.--count={segments.size}>
+    for segment in segments key segment.label {
+      for piece in [segment, segment.turned()] key piece.is_turned {
+        <button
+          class="plain piece"
+          aria-label="Add {words.piece_name(piece)}"
+          aria-description={words.describe_piece(piece)}
+          disabled={is_disabled}
+          on.click={on.add(piece)}
+        >
+          <Picture piece={piece} rows={rows}/>
+          <small>{words.piece_name(piece)}</small>
+        </button>
+      }
+    }
+  </div>
+}
+
+// A segment by itself, standing at the bottom of a box that's `rows` teeth tall.
+pub view Picture(piece: Segment, rows: Int) {
+  height = F64(rows) * tooth_spacing + 4.0
+
+  <svg class="dye-{piece.label}" viewBox="-52 {2.0 - height} 104 {height}" aria-hidden="true">
+    for side in Side.all {
+      length = F64(piece.run(side).size) * tooth_spacing
+      <rect
+        class="patch"
+        x={outward(side) * 38.0 - 13.0}
+        y={-length}
+        width="26"
+        height={length}
+        rx="3"
+      />
+      for i, tooth in piece.run(side) key i {
+        <g
+          class={side.name}
+          data-tooth={tooth.name}
+          transform="translate({outward(side) * 13.0} {-(F64(i) + 0.5) * tooth_spacing})"
+        >
+          <teeth.Clamped tooth={tooth} side={side}/>
+        </g>
+      }
+    }
+  </svg>
+}
