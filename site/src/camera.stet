@@ -6,14 +6,24 @@ pub data Camera { bottom: F64, span: F64 }
 const closest_span = 12.0
 const widest_span = 24.0
 
-// There's room under the slider for its pull, and over the last tooth for one more segment.
-const room_below = 4.0
-const room_above = 4.5
+// Past this many rows, the teeth of a closed zipper would be too small to see.
+const widest_overview = 130.0
+
+// There's room under the slider for some joined teeth, and over the last tooth for one more
+// segment.
+const room_below = 4.5
+const room_above = 4.3
 
 // Shows the slider, and as much of what's above it as fits.
 pub fn Camera.following(slider: F64, rows: Int) -> Camera {
   span = (F64(rows) - slider + room_below + room_above).clamp(closest_span, widest_span)
-  Camera { bottom: slider - room_below, span }
+  Camera { bottom: max(slider - room_below, -3.4), span }
+}
+
+// Shows a closed zipper from end to end, or the top of one that's too long for that.
+pub fn Camera.overview(rows: Int) -> Camera {
+  span = (F64(rows) * 1.06 + 7.0).clamp(closest_span, widest_overview)
+  Camera { bottom: max((F64(rows) - span) / 2.0, F64(rows) + 3.5 - span), span }
 }
 
 pub fn Camera.top(self) -> F64 { @bottom + @span }
@@ -21,4 +31,14 @@ pub fn Camera.top(self) -> F64 { @bottom + @span }
 // A little more is drawn than fits, so that nothing is seen to appear at an edge.
 pub fn Camera.shows(self, from: Int, to: Int) -> Bool {
   F64(to) > @bottom - 1.0 and F64(from) < @top() + 1.0
+}
+
+// Glides part of the way, and snaps to the goal once nobody could see the difference.
+pub fn Camera.toward(self, goal: Camera, seconds: F64) -> Camera {
+  if (goal.bottom - @bottom).abs() + (goal.span - @span).abs() < 0.02 { return goal }
+  share = 1.0 - (-7.0 * seconds).exp()
+  Camera {
+    bottom: @bottom + (goal.bottom - @bottom) * share,
+    span: @span + (goal.span - @span) * share,
+  }
 }

@@ -1,4 +1,25 @@
-.stage { display: block; width: 100%; height: 100%; background: #17151c; user-select: none; }
+.stage {
+  display: block;
+  width: 100%;
+  height: 100%;
+  background: #17151c;
+  touch-action: none;
+  user-select: none;
+}
+
 .metal { stroke: #4a3510; stroke-width: 1.3; stroke-linejoin: round; }
-.slider { filter: drop-shadow(0 3px 3px #000a); }
-.pull { filter: drop-shadow(0 2px 1.5px #0007); }
+.slider { filter: drop-shadow(0 3px 3px #000a); cursor: grab; }
+.slider:active { cursor: grabbing; }
+
+/* The pull lies to one side, where it hides no teeth, until it's held. */
+.pull { filter: drop-shadow(0 2px 1.5px #0007); transform-origin: 0 27px; rotate: -52deg; }
+.slider:active .pull { rotate: 0deg; }
+
+@media (prefers-reduced-motion: no-preference) {
+  .pull { transition: rotate 0.5s cubic-bezier(0.3, 1.8, 0.5, 1); }
+  .finish { animation: appear 0.5s 0.4s backwards; }
+}
+
+@keyframes appear {
+  from { opacity: 0; }
+}

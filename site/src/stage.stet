@@ -1,13 +1,15 @@
 // The picture of the zipper.
-import ./camera { Camera }
 import ./geometry { Opening, row_height, y_of }
+import ./motion
 import ./segment { Segment, Side }
 import ./tape
 import ./zipper { Zipper }
 
 pub view Stage(chain: [Segment], zipper: Zipper) {
-  opening = Opening { slider: F64(zipper.slider) }
-  camera = Camera.following(opening.slider, zipper.rows())
+  live moving = motion.motion(zipper)
+
+  opening = Opening { slider: @moving.height }
+  camera = @moving.camera
 
   // The box is far narrower than any window, so its height alone sets the scale.
   <svg
@@ -15,23 +17,44 @@ pub view Stage(chain: [Segment], zipper: Zipper) {
     viewBox="-50 {y_of(camera.top())} 100 {camera.span * row_height}"
     role="img"
     aria-label="The zipper, with {zipper.left.size} teeth on the left and {zipper.right.size} on the right"
+    on.pointermove={@moving.pull(-event.dy * camera.span / max(event.height, 1.0))}
+    on.pointerup={@moving.let_go()}
+    on.pointercancel={@moving.let_go()}
   >
     <Paints/>
     for side in Side.all {
       <tape.Backing side={side} opening={opening} camera={camera}/>
     }
-    <rect class="metal" x="-24" y={y_of(-1.9)} width="48" height="20" rx="4" fill="url(#brass)"/>
+    <tape.End height={-2.1} is_top={false}/>
+    <Stop height={-1.45}/>
     <tape.Wanted zipper={zipper} opening={opening} camera={camera}/>
     for side in Side.all {
       <tape.Sewn side={side} chain={chain} opening={opening} camera={camera}/>
     }
     <tape.Jam zipper={zipper} opening={opening}/>
-    <Slider height={opening.slider}/>
+    if zipper.state() is :closed {
+      <g class="finish">
+        <tape.End height={F64(zipper.slider) + motion.overrun + 0.7} is_top/>
+        <Stop height={F64(zipper.slider) + motion.overrun + 0.5}/>
+      </g>
+    }
+    <Slider height={opening.slider} on.grab={@moving.grab()}/>
   </svg>
 }
 
-view Slider(height: F64) {
-  <g class="slider" transform="translate(0 {y_of(height)})">
+// The bar that keeps the slider from running off an end.
+view Stop(height: F64) {
+  <rect class="metal" fill="url(#brass)" x="-24" y={y_of(height)} width="48" height="17" rx="4"/>
+}
+
+// It can be pulled down for fun, and climbs back when it's let go.
+view Slider(height: F64, on.grab) {
+  <g
+    class="slider"
+    transform="translate(0 {y_of(height)})"
+    on.pointerdown={if event.button == 0 { on.grab() }}
+    on.pointermove={}
+  >
     <path
       class="metal"
       fill="url(#brass)"
@@ -41,7 +64,7 @@ view Slider(height: F64) {
       class="metal pull"
       fill="url(#brass)"
       fill-rule="evenodd"
-      d="M-10 24Q-10 19 -5 19H5Q10 19 10 24L16 88Q17 104 0 104Q-17 104 -16 88ZM-7 64Q0 58 7 64L9 87Q10 97 0 97Q-10 97 -9 87Z"
+      d="M-10 24Q-10 19 -5 19H5Q10 19 10 24L15 82Q16 97 0 97Q-16 97 -15 82ZM-6 62Q0 56 6 62L8 81Q9 90 0 90Q-9 90 -8 81Z"
     />
     <rect class="metal" fill="url(#brass)" x="-4.5" y="8" width="9" height="26" rx="4.5"/>
   </g>

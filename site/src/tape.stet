@@ -19,13 +19,26 @@ pub view Backing(side: Side, opening: Opening, camera: Camera) {
   <polygon class="cloth" points={cloth}/>
   <polygon fill="url(#twill)" points={cloth}/>
   <polyline class="fold" points={opening.seam(side, from, to, tape_outer + 5.0)}/>
-  for distance in [tape_outer + 14.0, tape_outer + 23.0] key distance.to_fixed(0) {
+  for inset in [14, 23] {
     <polyline
       class="stitches"
-      points={opening.seam(side, from, to, distance)}
+      points={opening.seam(side, from, to, tape_outer + F64(inset))}
       stroke-dashoffset={-y_of(from)}
     />
   }
+}
+
+// The cloth that goes across an end of the zipper, and runs on from `height` out of sight.
+pub view End(height: F64, is_top: Bool) {
+  cloth = "M{-cloth_outer} 0H{cloth_outer}V{cloth_outer}H{-cloth_outer}Z"
+
+  <g transform="translate(0 {y_of(height)}) scale(1 {if is_top { -1 } else { 1 }})">
+    <path class="cloth" d={cloth}/>
+    <path fill="url(#twill)" d={cloth}/>
+    for y in [14, 23] {
+      <path class="stitches" d="M{-cloth_outer} {y}H{cloth_outer}"/>
+    }
+  </g>
 }
 
 // The segments' own stretches of tape and their teeth, from the segment at `first` upward.
@@ -42,7 +55,7 @@ pub view Sewn(side: Side, chain: [Segment], opening: Opening, camera: Camera, fi
       <teeth.Letter piece={piece} x={opening.x_of(side, middle, 45.0)} y={y_of(middle)}/>
       for i, tooth in piece.run(side) key i {
         (x, y) = opening.tooth_at(side, stretch.from + i)
-        <g class="tooth" data-tooth={tooth.name} transform="translate({x} {y})">
+        <g class="tooth" transform="translate({x} {y})">
           <teeth.Clamped tooth={tooth} side={side}/>
         </g>
       }
@@ -61,7 +74,7 @@ pub view Wanted(zipper: Zipper, opening: Opening, camera: Camera) {
     (ahead_x, _) = opening.tooth_at(behind.other(), row)
 
     <line class="guide" x1={x * 0.7} y1={y} x2={ahead_x * 0.7} y2={y}/>
-    <g class="outline {behind.name}" data-tooth={tooth.name} transform="translate({x} {y})">
+    <g class="outline {behind.name}" transform="translate({x} {y})">
       <teeth.Head tooth={tooth} is_wanted/>
     </g>
   }

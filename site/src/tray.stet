@@ -45,7 +45,6 @@ pub view Picture(piece: Segment, rows: Int) {
       for i, tooth in piece.run(side) key i {
         <g
           class={side.name}
-          data-tooth={tooth.name}
           transform="translate({outward(side) * 13.0} {-(F64(i) + 0.5) * tooth_spacing})"
         >
           <teeth.Clamped tooth={tooth} side={side}/>

@@ -1,0 +1,60 @@
+// Moves the slider and the camera, a frame at a time.
+import ./camera { Camera }
+import ./zipper { Zipper }
+
+// On a closed zipper, the slider runs this many rows past the last tooth, so that they all show.
+pub const overrun = 1.45
+
+pub helper motion(zipper: Zipper) {
+  live is_closed = zipper.state() is :closed
+  live limit = F64(zipper.slider) + (if @is_closed { overrun } else { 0.0 })
+
+  // Where the slider would be if nothing were in its way. A hand can take this past the limit.
+  var reach = 0.0
+  var is_held = false
+
+  // If a change puts a mismatch under the slider, it's drawn below that at once, and doesn't glide.
+  pub live height = @reach.clamp(0.0, @limit)
+
+  pub var camera = Camera.following(0.0, 0)
+
+  live framing = if @is_closed {
+    Camera.overview(zipper.rows())
+  } else {
+    Camera.following(@height, zipper.rows())
+  }
+
+  pub fn grab() {
+    @reach = @height
+    @is_held = true
+  }
+
+  pub fn pull(rows: F64) {
+    if @is_held { @reach += rows }
+  }
+
+  pub fn let_go() { @is_held = false }
+
+  fn advance(seconds: F64) {
+    rows_a_second = 5.0 + 2.0 * (@limit - @height)
+    @reach = min(@height + rows_a_second * seconds, @limit)
+    @camera = @camera.toward(@framing, seconds)
+  }
+
+  task glide {
+    run while not @is_held and (@reach != @limit or @camera != @framing)
+
+    var last_frame = await Window.next_frame()
+    loop {
+      if Window.matches_media("(prefers-reduced-motion: reduce)") {
+        @reach = @limit
+        @camera = @framing
+      }
+
+      // A hidden tab gets no frames, so a long gap counts as a short one.
+      now = await Window.next_frame()
+      advance(min(now - last_frame, 50.0) / 1000.0)
+      last_frame = now
+    }
+  }
+}
