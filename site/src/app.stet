@@ -1,25 +1,29 @@
+import widgets/tooltips
+import ./game { game }
 import ./puzzle { Garment }
-import ./segment { Segment }
 import ./stage { Stage }
 import ./status { Status }
+import ./strip { Strip }
 import ./tray { Tray }
-import ./zipper { Zipper }
 
 view Page() {
   live current = Garment.purse.puzzle()
-  var chain = List<Segment>()
-  live zipper = Zipper(@chain)
+  live playing = game()
 
   <main class="play cloth-purse">
-    <div class="scene"><Stage chain={@chain} zipper={@zipper}/></div>
+    <div class="scene">
+      <Stage chain={@playing.chain} zipper={@playing.zipper} selected={@playing.selected}/>
+    </div>
     <div class="panel">
       <h1>{@current.title()}</h1>
-      <Status zipper={@zipper}/>
+      <Status zipper={@playing.zipper}/>
       <Tray
         segments={@current.segments}
-        is_disabled={@zipper.state() is :closed}
-        on.add={@chain.push(value)}
+        is_disabled={@playing.is_closed}
+        on.add={@playing.add(value)}
       />
+      <Strip game={@playing}/>
     </div>
   </main>
+  <tooltips.Tooltips/>
 }

@@ -26,6 +26,13 @@ pub fn Camera.overview(rows: Int) -> Camera {
   Camera { bottom: max((F64(rows) - span) / 2.0, F64(rows) + 3.5 - span), span }
 }
 
+// Moves to the middle of some rows, unless they're all in view already.
+pub fn Camera.including(self, from: Int, to: Int) -> Camera {
+  if @bottom <= F64(from) and F64(to) <= @top() { return self }
+  span = (F64(to - from) + 2.0).clamp(closest_span, widest_overview)
+  Camera { bottom: (F64(from + to) - span) / 2.0, span }
+}
+
 pub fn Camera.top(self) -> F64 { @bottom + @span }
 
 // A little more is drawn than fits, so that nothing is seen to appear at an edge.

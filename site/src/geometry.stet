@@ -62,3 +62,10 @@ pub fn stretches(chain: [Segment], side: Side) -> List<Stretch> {
 
   found
 }
+
+// The rows between a segment's lowest tooth and its highest, on either tape.
+pub fn extent(chain: [Segment], at: Size) -> Stretch {
+  left = stretches(chain, :left)[at]
+  right = stretches(chain, :right)[at]
+  Stretch { from: min(left.from, right.from), to: max(left.to, right.to) }
+}

@@ -1,11 +1,12 @@
 // Moves the slider and the camera, a frame at a time.
 import ./camera { Camera }
+import ./geometry { Stretch }
 import ./zipper { Zipper }
 
 // On a closed zipper, the slider runs this many rows past the last tooth, so that they all show.
 pub const overrun = 1.45
 
-pub helper motion(zipper: Zipper) {
+pub helper motion(zipper: Zipper, selection: Stretch?) {
   live is_closed = zipper.state() is :closed
   live limit = F64(zipper.slider) + (if @is_closed { overrun } else { 0.0 })
 
@@ -18,10 +19,16 @@ pub helper motion(zipper: Zipper) {
 
   pub var camera = Camera.following(0.0, 0)
 
-  live framing = if @is_closed {
+  live usual_framing = if @is_closed {
     Camera.overview(zipper.rows())
   } else {
     Camera.following(@height, zipper.rows())
+  }
+
+  live framing = if selection is some(rows) {
+    @usual_framing.including(rows.from, rows.to)
+  } else {
+    @usual_framing
   }
 
   pub fn grab() {

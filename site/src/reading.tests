@@ -21,3 +21,22 @@ pub fn slider_height(tab: BrowserTab) -> F64 {
   y = transform.replace("translate(0 ", "").replace(")", "").to_float() else panic("{transform}")
   (y / -38.0 * 100.0).round() / 100.0
 }
+
+// The chain in the strip of letters, written as notation.stet describes.
+pub fn listed_chain(tab: BrowserTab) -> Text {
+  var chain = ""
+  for i, letter in tab.texts(css(".links .letter")) {
+    is_turned = tab.is_visible("Segment {i + 1}: {letter} turned")
+    chain.add(if is_turned { letter.lower_ascii() } else { letter })
+  }
+
+  chain
+}
+
+// Clicks the tray's buttons for a chain such as "ABa".
+pub fn add_chain(tab: BrowserTab, chain: Str) {
+  for code in chain.chars {
+    letter = "{code}".upper_ascii()
+    tab.click(if letter == "{code}" { "Add {letter}" } else { "Add {letter} turned" })
+  }
+}

@@ -5,8 +5,8 @@ import ./segment { Segment, Side }
 import ./tape
 import ./zipper { Zipper }
 
-pub view Stage(chain: [Segment], zipper: Zipper) {
-  live moving = motion.motion(zipper)
+pub view Stage(chain: [Segment], zipper: Zipper, selected: Size?) {
+  live moving = motion.motion(zipper, selected.map(at => geometry.extent(chain, at)))
 
   opening = Opening { slider: @moving.height }
   camera = @moving.camera
@@ -29,7 +29,7 @@ pub view Stage(chain: [Segment], zipper: Zipper) {
     <Stop height={-1.45}/>
     <tape.Wanted zipper={zipper} opening={opening} camera={camera}/>
     for side in Side.all {
-      <tape.Sewn side={side} chain={chain} opening={opening} camera={camera}/>
+      <tape.Sewn side={side} chain={chain} opening={opening} camera={camera} selected={selected}/>
     }
     <tape.Jam zipper={zipper} opening={opening}/>
     if zipper.state() is :closed {

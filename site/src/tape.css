@@ -11,6 +11,7 @@
 }
 
 .patch { fill: var(--dye); stroke: #0005; }
+.selected .patch { fill: color-mix(in oklab, var(--dye) 80%, #fff); stroke: #fff; stroke-width: 2.5; }
 .guide { stroke: #fff3; stroke-width: 1.5; stroke-dasharray: 1 5; stroke-linecap: round; }
 .jam { fill: none; stroke: #ff4d4d; stroke-width: 3; stroke-linecap: round; }
 

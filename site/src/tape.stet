@@ -42,7 +42,14 @@ pub view End(height: F64, is_top: Bool) {
 }
 
 // The segments' own stretches of tape and their teeth, from the segment at `first` upward.
-pub view Sewn(side: Side, chain: [Segment], opening: Opening, camera: Camera, first: Int = 0) {
+pub view Sewn(
+  side: Side,
+  chain: [Segment],
+  opening: Opening,
+  camera: Camera,
+  first: Int = 0,
+  selected: Size? = none,
+) {
   for at, stretch in stretches(chain, side) key at {
     if at < first or not camera.shows(stretch.from, stretch.to) { continue }
     piece = chain[at]
@@ -50,7 +57,7 @@ pub view Sewn(side: Side, chain: [Segment], opening: Opening, camera: Camera, fi
     to = F64(stretch.to) - 0.03
     middle = (from + to) / 2.0
 
-    <g class="sewn {side.name} dye-{piece.label}">
+    <g class="sewn {side.name} dye-{piece.label}" class.selected={selected == at}>
       <polygon class="patch" points={opening.strip(side, from, to, tape_inner, tape_outer)}/>
       <teeth.Letter piece={piece} x={opening.x_of(side, middle, 45.0)} y={y_of(middle)}/>
       for i, tooth in piece.run(side) key i {

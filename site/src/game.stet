@@ -1,0 +1,60 @@
+// The state of one puzzle while it's being played.
+import extra/undo
+import ./board { Board, Change }
+import ./segment { Segment }
+import ./zipper { Zipper }
+
+pub helper game() {
+  pub var board = Board([])
+  var history = undo.History<Board>.new()
+  var selected_id: Int? = none
+
+  pub live chain = @board.chain()
+  pub live zipper = Zipper(@chain)
+  pub live is_closed = @zipper.state() is :closed
+  pub live can_undo = @history.can_undo()
+  pub live can_redo = @history.can_redo()
+
+  // The position in the chain of the segment that the player has picked out.
+  pub live selected = @board.links.find_where(link => link.id == @selected_id)
+
+  fn change(change: Change) { @history.change(edit @board, it => it.apply(change)) }
+
+  // A closed zipper takes no more, so that one click too many can't open it again.
+  pub fn add(piece: Segment) {
+    if @is_closed { return }
+    @selected_id = none
+    change(:add(piece))
+  }
+
+  pub fn select(id: Int) {
+    @selected_id = if @selected_id == id { none } else { id }
+  }
+
+  // Turning and removing act on the selected segment, or else on the last.
+  pub live target: Size? = if @chain.is_empty() { none } else { @selected else (@chain.size - 1) }
+
+  pub fn turn() { change(:turn(@target else return)) }
+
+  pub fn remove() {
+    change(:remove(@target else return))
+    @selected_id = none
+  }
+
+  pub fn move(from: Size, to: Size) { change(:move(from, to)) }
+
+  pub fn keep(count: Size) {
+    change(:keep(count))
+    @selected_id = none
+  }
+
+  pub fn undo() {
+    @history.undo(edit @board)
+    @selected_id = none
+  }
+
+  pub fn redo() {
+    @history.redo(edit @board)
+    @selected_id = none
+  }
+}

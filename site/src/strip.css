@@ -1,0 +1,34 @@
+.strip { display: grid; gap: 0.6rem; align-content: start; }
+h2 { margin: 0; font-size: 1.15rem; }
+h2 small { margin-left: 0.3rem; font: 400 0.85rem var(--font-sans); color: var(--muted-foreground); }
+.tools { display: flex; gap: 0.35rem; }
+.links { display: flex; flex-wrap: wrap; gap: 0.3rem; }
+
+.letter {
+  display: grid;
+  place-items: center;
+  width: 2rem;
+  height: 2rem;
+  border-radius: 0.4rem;
+  background: var(--dye);
+  color: #fff8ea;
+  font: 700 1.15rem/1 var(--font-heading);
+}
+
+.letter[aria-pressed="true"] { box-shadow: 0 0 0 2px var(--paper), 0 0 0 4px var(--foreground); }
+.letter span { transition: rotate 0.3s; }
+.turned { rotate: 180deg; }
+
+/* A row of the sortable list is its letter, with a slim handle underneath. */
+.links :global(li) {
+  flex-direction: column-reverse;
+  gap: 0;
+  min-height: 0;
+  padding: 0;
+  border: 0;
+  background: none;
+  box-shadow: none;
+}
+
+.links :global(li > button:not(.letter)) { width: 2rem; height: 0.9rem; min-height: 0; padding: 0; overflow: hidden; }
+.links :global(li > button:not(.letter) svg) { flex: none; width: 0.85rem; rotate: 90deg; opacity: 0.6; }

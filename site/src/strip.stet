@@ -1,0 +1,78 @@
+// The chain as a row of letters to pick out and reorder, and the buttons that change it.
+import icons { Icon }
+import extra/sortable { Sortable }
+import ./game { game }
+import ./notation
+import ./words
+
+pub view Strip(game: game) {
+  links = game.board.links
+  target = game.target.map(at => "segment {at + 1}") else "a segment"
+
+  <section class="strip" aria-label="Your chain">
+    <h2>"Your chain " <small>{links.size.with_noun("segment", "segments")}</small></h2>
+    <div class="tools">
+      <button
+        disabled={links.is_empty()}
+        data-tip="Turn {target} end for end"
+        on.click={game.turn()}
+      >
+        <Icon name={icons.refresh_cw}/>"Turn"
+      </button>
+      <button disabled={links.is_empty()} data-tip="Remove {target}" on.click={game.remove()}>
+        <Icon name={icons.scissors}/>"Remove"
+      </button>
+      <button
+        class="ghost icon end"
+        aria-label="Undo"
+        data-tip="Undo"
+        disabled={not game.can_undo}
+        on.click={game.undo()}
+      >
+        <Icon name={icons.undo_2}/>
+      </button>
+      <button
+        class="ghost icon"
+        aria-label="Redo"
+        data-tip="Redo"
+        disabled={not game.can_redo}
+        on.click={game.redo()}
+      >
+        <Icon name={icons.redo_2}/>
+      </button>
+      <button
+        class="ghost icon"
+        aria-label="Start over"
+        data-tip="Start over"
+        disabled={links.is_empty()}
+        on.click={game.keep(0)}
+      >
+        <Icon name={icons.trash_2}/>
+      </button>
+    </div>
+    if links.is_empty() {
+      <p class="muted">"The segments that you add are listed here."</p>
+    }
+    <Sortable
+      class="links"
+      items={links}
+      id={link => link.id}
+      name={link => words.piece_name(link.piece)}
+      label="Chain"
+      flow={:across}
+      on.move={game.move(value.from.index, value.to.index)}
+    >
+      view row(link) {
+        at = game.board.links.find_where(other => other.id == link.id) else return
+        <button
+          class="plain letter dye-{link.piece.label}"
+          aria-label="Segment {at + 1}: {words.piece_name(link.piece)}"
+          aria-pressed={game.selected == at}
+          on.click={game.select(link.id)}
+        >
+          <span class.turned={link.piece.is_turned}>{notation.letter(link.piece.label)}</span>
+        </button>
+      }
+    </Sortable>
+  </section>
+}

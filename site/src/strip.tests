@@ -1,0 +1,70 @@
+import test_tabs { css, open_tab, wait }
+import ./reading { add_chain, drawn_teeth, listed_chain, slider_height }
+
+with test_tabs
+
+test "Turn and Remove act on the last segment unless another is selected" {
+  tab = open_tab("/")
+  expect tab.is_disabled("Turn") and tab.is_disabled("Remove")
+  add_chain(tab, "BBA")
+  tab.click("Turn")
+  expect listed_chain(tab) == "BBa" and tab.is_visible("3 segments")
+  tab.click("Segment 1: B")
+  tab.click("Turn")
+  expect listed_chain(tab) == "bBa"
+  tab.click("Remove")
+  expect listed_chain(tab) == "Ba"
+  tab.click("Remove")
+  expect listed_chain(tab) == "B" and tab.is_visible("1 segment")
+}
+
+test "a change in the middle of the chain can close the zipper" {
+  tab = open_tab("/")
+  add_chain(tab, "AAB")
+  tab.click("Segment 2: A")
+  tab.click("Remove")
+  expect tab.is_visible("Zipped! All 4 pairs of teeth match.")
+}
+
+test "the slider drops at once when a turn puts a mismatch under it" {
+  tab = open_tab("/")
+  add_chain(tab, "AB")
+  wait(3s)
+  tab.click("Segment 1: A")
+  tab.click("Turn")
+  expect slider_height(tab) == 0.0
+}
+
+test "dragging a letter reorders the chain" {
+  tab = open_tab("/")
+  add_chain(tab, "BBA")
+  tab.drag("Segment 3: A", "Segment 1: B")
+  expect listed_chain(tab) == "ABB"
+}
+
+test "Undo and Redo go through every change, including Start over" {
+  tab = open_tab("/")
+  expect tab.is_disabled("Undo")
+  add_chain(tab, "Ab")
+  tab.click("Turn")
+  tab.click("Start over")
+  expect listed_chain(tab) == ""
+  for chain in ["AB", "Ab", "A"] {
+    tab.click("Undo")
+    expect listed_chain(tab) == chain
+  }
+
+  tab.click("Redo")
+  expect listed_chain(tab) == "Ab"
+  add_chain(tab, "A")
+  expect tab.is_disabled("Redo")
+}
+
+test "a selected segment is brought into view, far above a jam" {
+  tab = open_tab("/")
+  add_chain(tab, "aaAAaaAAaaAAaaAb")
+  tab.click("Segment 16: B turned")
+  wait(3s)
+  expect drawn_teeth(tab, ".selected.left") == "rdr" and drawn_teeth(tab, ".selected.right") == "r"
+  expect tab.bounding_boxes(css(".selected .patch")).all(box => box.y > 0.0)
+}
