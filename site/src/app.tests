@@ -1,4 +1,6 @@
 import test_tabs { css, open_tab }
+import ./puzzle { Garment }
+import ./reading { add_chain, listed_chain }
 
 with test_tabs
 
@@ -9,7 +11,7 @@ test "the first puzzle closes with A and then B" {
   expect tab.is_visible("The right tape needs")
   expect tab.attribute(css("[role=status] [role=img]"), "aria-label") == "round, diamond"
   tab.click("Add B")
-  expect tab.is_visible("Zipped! All 4 pairs of teeth match.") and tab.is_disabled("Add A")
+  expect tab.is_visible("All 4 pairs of teeth match.") and tab.is_disabled("Add A")
 }
 
 test "a mismatch jams the slider" {
@@ -17,4 +19,69 @@ test "a mismatch jams the slider" {
   tab.click("Add A turned")
   expect tab.is_visible("Jammed at tooth 1")
     and tab.is_visible("A square tooth meets a diamond one.")
+}
+
+test "every supplied puzzle can be played to the end" {
+  set_time_limit(120s)
+  garment = each(Garment.all)
+  tab = open_tab("/?puzzle={garment.name}")
+  add_chain(tab, garment.solution)
+  expect tab.is_visible("Zipped!") and tab.is_visible("★ Shortest known")
+  expect tab.texts(css(".patch strong")) == ["{garment.solution.size}"]
+  expect tab.is_visible("More puzzles") == (garment == :circus)
+}
+
+test "Next puzzle starts afresh, and Back finds the last one as it was left" {
+  tab = open_tab("/")
+  add_chain(tab, "AB")
+  expect tab.texts(css("h1")) == ["No. 1 Coin purse"]
+  tab.click("Next puzzle")
+  expect tab.texts(css("h1")) == ["No. 2 Pencil case"]
+  expect listed_chain(tab) == "" and tab.is_disabled("Undo")
+  tab.back()
+  expect listed_chain(tab) == "AB"
+}
+
+test "a reload keeps an unfinished chain, and the page opens at the first open puzzle" {
+  tab = open_tab("/")
+  add_chain(tab, "AB")
+  tab.click("Next puzzle")
+  add_chain(tab, "bAA")
+  tab.click("Undo")
+  tab.visit("/")
+  tab.reload()
+  expect tab.texts(css("h1")) == ["No. 2 Pencil case"] and listed_chain(tab) == "bA"
+}
+
+test "a longer chain is told so, and never replaces a better one" {
+  tab = open_tab("/?puzzle=jeans")
+  add_chain(tab, "AbAaAaBa")
+  expect tab.is_visible("It can be done with 4")
+    and tab.is_visible("Shortest known: 4 · Your best: 8")
+  tab.click("Start over")
+  add_chain(tab, "AbBa")
+  tab.click("Start over")
+  add_chain(tab, "AbAaAaBa")
+  expect tab.is_visible("Zipped!") and tab.is_visible("Shortest known: 4 · Your best: 4")
+}
+
+test "the list of puzzles shows what has been closed, in any tab" {
+  first = open_tab("/")
+  second = open_tab("/?puzzle=jeans")
+  add_chain(first, "A")
+  add_chain(second, "AbAaAaBa")
+  add_chain(first, "B")
+  first.click("Puzzles")
+  expect first.is_visible("2 of 12 closed")
+  expect first.texts(css(".swatch small"))[..4]
+    == ["★ Closed with 2", "Takes 3 segments", "✓ Closed with 8", "Takes 6 segments"]
+  first.click(css(".swatch.cloth-boot"))
+  expect first.texts(css("h1")) == ["No. 4 Boot"] and first.count(css("dialog")) == 0
+}
+
+test "saved text that doesn't close a puzzle earns nothing" {
+  tab = open_tab("/")
+  tab.store(:local, "zipper.progress", `{"attempts":{"srd-s.r-rdr":{"draft":"AZ","best":"BA"}}}`)
+  tab.reload()
+  expect tab.is_visible("Shortest known: 2") and listed_chain(tab) == ""
 }

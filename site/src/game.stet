@@ -1,11 +1,13 @@
 // The state of one puzzle while it's being played.
 import extra/undo
 import ./board { Board, Change }
+import ./puzzle { Puzzle }
+import ./saved
 import ./segment { Segment }
 import ./zipper { Zipper }
 
-pub helper game() {
-  pub var board = Board([])
+pub helper game(puzzle: Puzzle) {
+  pub var board = Board(saved.progress.draft(puzzle))
   var history = undo.History<Board>.new()
   var selected_id: Int? = none
 
@@ -18,7 +20,12 @@ pub helper game() {
   // The position in the chain of the segment that the player has picked out.
   pub live selected = @board.links.find_where(link => link.id == @selected_id)
 
-  fn change(change: Change) { @history.change(edit @board, it => it.apply(change)) }
+  fn change(change: Change) {
+    @history.change(edit @board, it => it.apply(change))
+    save()
+  }
+
+  fn save() { saved.record(puzzle, @chain) }
 
   // A closed zipper takes no more, so that one click too many can't open it again.
   pub fn add(piece: Segment) {
@@ -51,10 +58,12 @@ pub helper game() {
   pub fn undo() {
     @history.undo(edit @board)
     @selected_id = none
+    save()
   }
 
   pub fn redo() {
     @history.redo(edit @board)
     @selected_id = none
+    save()
   }
 }

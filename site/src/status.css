@@ -1,14 +1,15 @@
 .reading {
-  display: grid;
-  align-content: center;
-  gap: 0.1rem;
+  display: flex;
+  align-items: center;
+  justify-content: space-between;
+  gap: 0.6rem;
   min-height: 4.4rem;
   padding: 0.5rem 0.9rem;
   border: 1.5px dashed var(--input);
   border-radius: 0.7rem;
-  line-height: 1.5rem;
 }
 
-.reading > span { color: var(--muted-foreground); }
+[role="status"] { display: grid; gap: 0.1rem; line-height: 1.5rem; }
+[role="status"] > span { color: var(--muted-foreground); }
 .jammed { border-color: #d33; background: #dd333318; }
 .closed { border-color: #2e9460; background: #2e94601c; }

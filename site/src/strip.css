@@ -30,5 +30,14 @@ h2 small { margin-left: 0.3rem; font: 400 0.85rem var(--font-sans); color: var(-
   box-shadow: none;
 }
 
-.links :global(li > button:not(.letter)) { width: 2rem; height: 0.9rem; min-height: 0; padding: 0; overflow: hidden; }
-.links :global(li > button:not(.letter) svg) { flex: none; width: 0.85rem; rotate: 90deg; opacity: 0.6; }
+.links :global(li > button:not(.letter)) {
+  width: 2rem;
+  height: 0.7rem;
+  min-height: 0;
+  padding: 0;
+  border: 0;
+  background: linear-gradient(var(--input) 0 0) center / 1rem 3px no-repeat;
+  opacity: 0.55;
+}
+
+.links :global(li > button:not(.letter):is(:hover, :focus-visible)) { opacity: 1; }

@@ -23,7 +23,7 @@ test "a change in the middle of the chain can close the zipper" {
   add_chain(tab, "AAB")
   tab.click("Segment 2: A")
   tab.click("Remove")
-  expect tab.is_visible("Zipped! All 4 pairs of teeth match.")
+  expect tab.is_visible("All 4 pairs of teeth match.")
 }
 
 test "the slider drops at once when a turn puts a mismatch under it" {

@@ -16,12 +16,13 @@
   color: #f3ead8;
   box-shadow: 0 2px 0 #0009, inset 0 0 0 1px #fff1;
   touch-action: manipulation;
-  transition: translate 0.1s, background 0.1s, opacity 0.2s;
+  transition: translate 0.1s, background 0.1s;
 }
 
 .piece:enabled:hover { background: #383240; translate: 0 -2px; }
 .piece:enabled:active { translate: 0 1px; }
-.piece:disabled { opacity: 0.45; }
+.piece:disabled { opacity: 1; }
+.piece:disabled > * { opacity: 0.4; }
 .piece small { color: inherit; font-weight: 600; white-space: nowrap; }
 svg { width: 100%; max-width: 5.6rem; height: auto; }
 .patch { fill: var(--dye); }

@@ -1,5 +1,6 @@
 // What the page says about segments and zippers.
 import ./notation
+import ./search { Verdict }
 import ./segment { Segment, Tooth }
 import ./zipper { State }
 
@@ -19,6 +20,15 @@ pub fn headline(state: State, slider: Int) -> Text {
     :empty => "Pick a segment to begin."
     :open(behind, _) => "The {behind.name} tape needs"
     :jammed(_, _) => "Jammed at tooth {slider + 1}"
-    :closed => "Zipped! All {slider} pairs of teeth match."
+    :closed => "Zipped!"
+  }
+}
+
+pub fn record(verdict: Verdict, best: Size?) -> Text {
+  yours = if best is some(length) { " · Your best: {length}" } else { "" }
+  match verdict {
+    :closable(chain) => "Shortest known: {min(chain.size, best else chain.size)}{yours}"
+    :impossible => "This set can never close"
+    :undecided => if best is some(length) { "Your best: {length}" } else { "Undecided" }
   }
 }
