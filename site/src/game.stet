@@ -1,6 +1,7 @@
 // The state of one puzzle while it's being played.
 import extra/undo
 import ./board { Board, Change }
+import ./hint { Hint }
 import ./puzzle { Puzzle }
 import ./saved
 import ./segment { Segment }
@@ -10,6 +11,9 @@ pub helper game(puzzle: Puzzle) {
   pub var board = Board(saved.progress.draft(puzzle))
   var history = undo.History<Board>.new()
   var selected_id: Int? = none
+
+  // The answer to the latest request for a hint, which lasts until the chain changes.
+  pub var tip: Hint? = none
 
   pub live chain = @board.chain()
   pub live zipper = Zipper(@chain)
@@ -22,10 +26,14 @@ pub helper game(puzzle: Puzzle) {
 
   fn change(change: Change) {
     @history.change(edit @board, it => it.apply(change))
-    save()
+    settle()
   }
 
-  fn save() { saved.record(puzzle, @chain) }
+  // Every change to the chain ends here.
+  fn settle() {
+    @tip = none
+    saved.record(puzzle, @chain)
+  }
 
   // A closed zipper takes no more, so that one click too many can't open it again.
   pub fn add(piece: Segment) {
@@ -55,15 +63,28 @@ pub helper game(puzzle: Puzzle) {
     @selected_id = none
   }
 
+  pub live hinted_piece = if @tip is some(:go_on(more)) { more.first() } else { none }
+
+  // Asks for a hint, or follows the one that's showing.
+  pub fn step_hint() {
+    if @hinted_piece is some(piece) {
+      add(piece)
+    } else if @tip is some(:go_back(count, _)) {
+      keep(count)
+    } else if not @is_closed {
+      @tip = hint.hint(puzzle, @chain)
+    }
+  }
+
   pub fn undo() {
     @history.undo(edit @board)
     @selected_id = none
-    save()
+    settle()
   }
 
   pub fn redo() {
     @history.redo(edit @board)
     @selected_id = none
-    save()
+    settle()
   }
 }

@@ -1,8 +1,10 @@
 // The screen on which a puzzle is played.
 import icons { Icon }
+import ./aids { Aids }
 import ./game { game }
 import ./puzzle { Garment, Puzzle, advice }
 import ./saved
+import ./segment { Segment }
 import ./stage { Stage }
 import ./status { Status }
 import ./strip { Strip }
@@ -12,11 +14,17 @@ import ./words
 // Give it a `key`, since a game is for one puzzle.
 pub view Play(puzzle: Puzzle, on.browse) {
   live playing = game(puzzle)
+  var pointed_at: Segment? = none
 
   <title>"{puzzle.title()} · The Uneven Zipper"</title>
   <main class="play cloth-{puzzle.garment?.name else "homemade"}">
     <div class="scene">
-      <Stage chain={@playing.chain} zipper={@playing.zipper} selected={@playing.selected}/>
+      <Stage
+        chain={@playing.chain}
+        zipper={@playing.zipper}
+        selected={@playing.selected}
+        preview={if @playing.is_closed { none } else { @pointed_at }}
+      />
       if @playing.is_closed { <Patch puzzle={puzzle} length={@playing.chain.size}/> }
     </div>
     <Heading puzzle={puzzle}/>
@@ -28,9 +36,12 @@ pub view Play(puzzle: Puzzle, on.browse) {
       </Status>
       <Tray
         segments={puzzle.segments}
-        is_disabled={@playing.is_closed}
+        zipper={@playing.zipper}
+        hinted={@playing.hinted_piece}
         on.add={@playing.add(value)}
+        on.point={@pointed_at = value}
       />
+      <Aids game={@playing}/>
       <Strip game={@playing}/>
     </div>
   </main>

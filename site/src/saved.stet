@@ -1,4 +1,5 @@
 // What the page keeps in the browser.
+import json { Json }
 import storage
 import ./progress { Progress }
 import ./puzzle { Puzzle }
@@ -11,3 +12,12 @@ pub live progress = @progress_slot.value
 pub fn record(puzzle: Puzzle, chain: [Segment]) {
   @progress_slot.change(it => it.record(puzzle, chain))
 }
+
+pub data Settings { dims_misfits: Bool = false }
+Settings is Json
+
+live settings_slot = storage.slot("zipper.settings", Settings {})
+
+pub live settings = @settings_slot.value
+
+pub fn set_dims_misfits(is_on: Bool) { @settings_slot.change(it => it.dims_misfits = is_on) }

@@ -8,6 +8,7 @@
 }
 
 .metal { stroke: #4a3510; stroke-width: 1.3; stroke-linejoin: round; }
+.preview { opacity: 0.6; }
 .slider { filter: drop-shadow(0 3px 3px #000a); cursor: grab; }
 .slider:active { cursor: grabbing; }
 

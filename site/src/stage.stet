@@ -5,7 +5,8 @@ import ./segment { Segment, Side }
 import ./tape
 import ./zipper { Zipper }
 
-pub view Stage(chain: [Segment], zipper: Zipper, selected: Size?) {
+// `preview` is a piece to show faintly, where it would go if it were added.
+pub view Stage(chain: [Segment], zipper: Zipper, selected: Size?, preview: Segment?) {
   live moving = motion.motion(zipper, selected.map(at => geometry.extent(chain, at)))
 
   opening = Opening { slider: @moving.height }
@@ -30,6 +31,19 @@ pub view Stage(chain: [Segment], zipper: Zipper, selected: Size?) {
     <tape.Wanted zipper={zipper} opening={opening} camera={camera}/>
     for side in Side.all {
       <tape.Sewn side={side} chain={chain} opening={opening} camera={camera} selected={selected}/>
+    }
+    if preview is some(piece) {
+      <g class="preview">
+        for side in Side.all {
+          <tape.Sewn
+            side={side}
+            chain={chain + [piece]}
+            first={chain.size}
+            opening={opening}
+            camera={camera}
+          />
+        }
+      </g>
     }
     <tape.Jam zipper={zipper} opening={opening}/>
     if zipper.state() is :closed {

@@ -26,5 +26,6 @@
   dominant-baseline: central;
 }
 
-.teeth { display: inline-flex; flex-wrap: wrap; gap: 2px; vertical-align: middle; }
-.teeth svg { width: 1.5rem; height: 1.5rem; }
+/* A long row shrinks and then scrolls, since wrapping would move what's below it. */
+.teeth { display: flex; gap: 2px; overflow-x: auto; scrollbar-width: none; }
+.teeth svg { width: 1.5rem; min-width: 0.8rem; height: 1.5rem; }

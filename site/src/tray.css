@@ -22,7 +22,8 @@
 .piece:enabled:hover { background: #383240; translate: 0 -2px; }
 .piece:enabled:active { translate: 0 1px; }
 .piece:disabled { opacity: 1; }
-.piece:disabled > * { opacity: 0.4; }
+.piece:disabled > *, .misfit > * { opacity: 0.3; }
+.piece.hinted { box-shadow: 0 0 0 2px var(--paper), 0 0 0 5px var(--primary); }
 .piece small { color: inherit; font-weight: 600; white-space: nowrap; }
 svg { width: 100%; max-width: 5.6rem; height: auto; }
 .patch { fill: var(--dye); }

@@ -1,12 +1,21 @@
 // The puzzle's segments, each both ways up, as buttons that add a copy to the chain.
 import ./geometry { outward }
+import ./saved
 import ./segment { Segment, Side }
 import ./teeth
 import ./words
+import ./zipper { Zipper }
 
 const tooth_spacing = 25.0
 
-pub view Tray(segments: [Segment], is_disabled: Bool, on.add: Segment) {
+// `on.point` gives the piece that a mouse has come to rest on, and none once it leaves or clicks.
+pub view Tray(
+  segments: [Segment],
+  zipper: Zipper,
+  hinted: Segment?,
+  on.add: Segment,
+  on.point: Segment?,
+) {
   rows = segments.map(segment => max(segment.left.size, segment.right.size)).max() else 1
 
   <div class="tray" role="group" aria-label="Segments" style.--count={segments.size}>
@@ -14,10 +23,17 @@ pub view Tray(segments: [Segment], is_disabled: Bool, on.add: Segment) {
       for piece in [segment, segment.turned()] key piece.is_turned {
         <button
           class="plain piece"
+          class.hinted={piece == hinted}
+          class.misfit={saved.settings.dims_misfits and not zipper.fits(piece)}
           aria-label="Add {words.piece_name(piece)}"
           aria-description={words.describe_piece(piece)}
-          disabled={is_disabled}
-          on.click={on.add(piece)}
+          disabled={zipper.state() is :closed}
+          on.click={
+            on.point(none)
+            on.add(piece)
+          }
+          on.pointerenter={if not event.touch { on.point(piece) }}
+          on.pointerleave={on.point(none)}
         >
           <Picture piece={piece} rows={rows}/>
           <small>{words.piece_name(piece)}</small>

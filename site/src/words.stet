@@ -1,4 +1,5 @@
 // What the page says about segments and zippers.
+import ./hint { Hint }
 import ./notation
 import ./search { Verdict }
 import ./segment { Segment, Tooth }
@@ -30,5 +31,24 @@ pub fn record(verdict: Verdict, best: Size?) -> Text {
     :closable(chain) => "Shortest known: {min(chain.size, best else chain.size)}{yours}"
     :impossible => "This set can never close"
     :undecided => if best is some(length) { "Your best: {length}" } else { "Undecided" }
+  }
+}
+
+pub fn hint_text(hint: Hint, chain_length: Int) -> Text {
+  match hint {
+    :go_on([]) => "It's closed."
+    :go_on([last]) => "{piece_name(last)} closes it."
+    :go_on(more) => "Try {piece_name(more[0])}. It can close in {more.size} more."
+    :go_back(keep, is_dead_end) => {
+      why = if is_dead_end {
+        "This chain can never close."
+      } else {
+        "The search ran out from here."
+      }
+
+      "{why} There's a way on if you take back {chain_length - keep}."
+    }
+    :impossible => "No chain of these segments can close."
+    :undecided => "Undecided: the search ran out without finding a way to close it."
   }
 }

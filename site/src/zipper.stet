@@ -77,6 +77,13 @@ pub fn Zipper.state(self) -> State {
   }
 }
 
+// Whether the teeth would still agree as far as they both go, with this piece added.
+pub fn Zipper.fits(self, piece: Segment) -> Bool {
+  left = @left + piece.left
+  right = @right + piece.right
+  count_agreeing(left, right) == min(left.size, right.size)
+}
+
 pub fn closes(chain: [Segment]) -> Bool {
   claim result == is_solution(chain)
 
