@@ -3,7 +3,8 @@
 // A tooth is the first letter of its shape. A set such as "srd-s.r-rdr" gives each segment's left
 // and right teeth, from the bottom up. A chain such as "ABa" names segments by their letters, in
 // lower case for one that's turned.
-import ./segment { Label, Run, Segment, Tooth, both_ways }
+import ./segment { Label, Run, Segment, Tooth, both_ways, most_segments }
+import ./sketch { Sketch, to_segments }
 
 const letters = "ABCDE"
 
@@ -15,10 +16,14 @@ fn piece_code(piece: Segment) -> Text {
   if piece.is_turned { letter(piece.label).lower_ascii() } else { letter(piece.label) }
 }
 
-pub fn write_teeth(teeth: [Tooth]) -> Text { teeth.map(tooth => tooth_code(tooth)).join("") }
+fn write_teeth(teeth: [Tooth]) -> Text { teeth.map(tooth => tooth_code(tooth)).join("") }
+
+pub fn write_sketches(sketches: [Sketch]) -> Text {
+  sketches.map(sketch => "{write_teeth(sketch.left)}-{write_teeth(sketch.right)}").join(".")
+}
 
 pub fn write_set(segments: [Segment]) -> Text {
-  segments.map(segment => "{write_teeth(segment.left)}-{write_teeth(segment.right)}").join(".")
+  write_sketches(segments.map(segment => Sketch { left: segment.left, right: segment.right }))
 }
 
 pub fn write_chain(chain: [Segment]) -> Text { chain.map(piece_code).join("") }
@@ -32,22 +37,18 @@ fn read_run(text: Str) -> Run? {
   Run.of(teeth)
 }
 
-fn read_segment(label: Label, text: Str) -> Segment? {
-  (left_text, right_text) = text.cut('-')
-  left = try read_run(left_text)
-  right = try read_run(try right_text)
-  if left.size == right.size { return none }
-  Segment { label, left, right }
-}
-
-pub fn read_set(text: Str) -> List<Segment>? {
-  var segments = List<Segment>()
+pub fn read_sketches(text: Str) -> List<Sketch>? {
+  var sketches = List<Sketch>()
   for part in text.split('.') {
-    segments.push(try read_segment(try Label.of(segments.size), part))
+    (left, right) = part.cut('-')
+    sketches.push(Sketch { left: try read_run(left), right: try read_run(try right) })
   }
 
-  segments
+  if sketches.size > most_segments { return none }
+  sketches
 }
+
+pub fn read_set(text: Str) -> List<Segment>? { to_segments(try read_sketches(text)) }
 
 pub fn read_chain(segments: [Segment], text: Str) -> List<Segment>? {
   claim if result is some(chain) { chain.all(piece => both_ways(segments).has(piece)) }
