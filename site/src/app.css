@@ -9,3 +9,4 @@
 }
 
 .name { margin-right: auto; font: italic 700 1.35rem var(--font-heading); white-space: nowrap; }
+.broken { display: grid; place-content: center; justify-items: center; gap: 0.8rem; padding: 1.5rem; text-align: center; }

@@ -2,6 +2,7 @@
 import icons { Icon }
 import ./aids { Aids }
 import ./game { game }
+import ./notation
 import ./puzzle { Garment, Puzzle, advice }
 import ./saved
 import ./segment { Segment }
@@ -64,7 +65,14 @@ view Heading(puzzle: Puzzle) {
       {puzzle.title()}
     </h1>
     <p class="record">{words.record(puzzle.verdict, saved.progress.best(puzzle))}</p>
-    if puzzle.garment is some(garment) { <p class="advice">{advice(garment)}</p> }
+    if puzzle.garment is some(garment) {
+      <p class="advice">{advice(garment)}</p>
+    } else {
+      <p class="advice">
+        "This page's address shares the set. "
+        <a href="?workshop={notation.write_set(puzzle.segments)}">"Change it in the workshop"</a>
+      </p>
+    }
   </header>
 }
 

@@ -13,7 +13,8 @@ pub fn record(puzzle: Puzzle, chain: [Segment]) {
   @progress_slot.change(it => it.record(puzzle, chain))
 }
 
-pub data Settings { dims_misfits: Bool = false }
+// `design` is the set that was last on the workshop's bench.
+pub data Settings { dims_misfits: Bool = false, design: Text = "d-drd.rd-sdd.ss-r" }
 Settings is Json
 
 live settings_slot = storage.slot("zipper.settings", Settings {})
@@ -21,3 +22,5 @@ live settings_slot = storage.slot("zipper.settings", Settings {})
 pub live settings = @settings_slot.value
 
 pub fn set_dims_misfits(is_on: Bool) { @settings_slot.change(it => it.dims_misfits = is_on) }
+
+pub fn set_design(design: Str) { @settings_slot.change(it => it.design = design) }

@@ -52,3 +52,18 @@ pub fn hint_text(hint: Hint, chain_length: Int) -> Text {
     :undecided => "Undecided: the search ran out without finding a way to close it."
   }
 }
+
+// A title, and a sentence or two to go under it.
+pub fn verdict_text(verdict: Verdict) -> (Text, Text) {
+  match verdict {
+    :closable(chain) => ("It closes", "The search found a chain of {chain.size} segments. Can you?")
+    :impossible => (
+      "It can never close",
+      "Every chain of these segments jams, or comes back to a tail that it has had before.",
+    )
+    :undecided => (
+      "Undecided",
+      "The search ran out before it found an answer. There may be a chain that it didn't reach, or there may be none.",
+    )
+  }
+}

@@ -1,0 +1,103 @@
+import test_tabs { BrowserTab, css, open_tab, wait }
+import ./reading { add_chain, drawn_teeth, listed_chain }
+
+with test_tabs
+
+fn verdict(tab: BrowserTab) -> Text { tab.texts(css(".findings h2")).join("") }
+
+test "a set is designed, searched and played" {
+  tab = open_tab("/?workshop=r-dd")
+  wait(1s)
+  expect verdict(tab) == "It can never close"
+  tab.click("Tooth 1 of A's right tape: diamond")
+  expect verdict(tab) == "Searching…"
+  tab.click("Tooth 1 of A's right tape: square")
+  wait(1s)
+  expect tab.address() == "/?workshop=r-rd"
+  expect tab.is_visible("The search found a chain of 2 segments. Can you?")
+  tab.click("Play this set")
+  add_chain(tab, "Aa")
+  expect tab.is_visible("Zipped!") and tab.texts(css("h1")) == ["Homemade"]
+  tab.click("Change it in the workshop")
+  expect tab.address() == "/?workshop=r-rd"
+}
+
+test "a search that runs out is undecided wherever it's reported" {
+  tab = open_tab("/?workshop=rd-rdrd")
+  wait(1s)
+  expect verdict(tab) == "Undecided"
+  tab.click("Play this set")
+  expect tab.texts(css(".record")) == ["Undecided"]
+  tab.click("Hint")
+  expect tab.is_visible("Undecided: the search ran out without finding a way to close it.")
+}
+
+test "a segment with even sides can't be played or shared" {
+  tab = open_tab("/?workshop=r-rd")
+  tab.click("Lengthen A's left tape")
+  wait(1s)
+  expect verdict(tab) == "Not a set yet" and tab.is_visible("Make one side longer.")
+  expect tab.is_disabled("Play this set") and tab.is_disabled("Copy link")
+  tab.reload()
+  tab.click("Lengthen A's left tape")
+  expect tab.is_visible("3 against 2") and tab.is_enabled("Play this set")
+}
+
+test "a set has from one to five segments, and a tape from one to four teeth" {
+  tab = open_tab("/?workshop=s-drds")
+  expect tab.is_disabled("Remove A") and tab.is_disabled("Shorten A's left tape")
+  expect tab.is_disabled("Lengthen A's right tape")
+  expect drawn_teeth(tab, ".tape.left") == "s" and drawn_teeth(tab, ".tape.right") == "drds"
+  for _ in 0..4 { tab.click("Add a segment") }
+  expect not tab.is_visible("Add a segment")
+  tab.click("Shorten A's right tape")
+  tab.click("Remove B")
+  expect tab.address() == "/?workshop=s-drd.s-rd.s-rd.s-rd"
+}
+
+test "the workshop is found as it was left" {
+  tab = open_tab("/?workshop=r-dd")
+  tab.click("Lengthen A's right tape")
+  tab.visit("/")
+  tab.click("Workshop")
+  expect tab.address() == "/?workshop=r-ddr"
+}
+
+test "Surprise me gives a set that closes, and Copy link a link that plays it" {
+  tab = open_tab("/?workshop=r-dd")
+  tab.click("Surprise me")
+  wait(1s)
+  expect verdict(tab) == "It closes"
+  tab.click("Copy link")
+  expect tab.is_visible("The link is copied.")
+  expect (tab.copied() else "").ends_with(tab.address().replace("workshop", "set"))
+}
+
+test "two homemade sets keep their own chains" {
+  tab = open_tab("/?workshop=r-rds")
+  tab.click("Play this set")
+  add_chain(tab, "AA")
+  tab.visit("/?set=r-rdd")
+  expect listed_chain(tab) == ""
+  tab.back()
+  expect listed_chain(tab) == "AA" and tab.is_visible("This set can never close")
+}
+
+test "a damaged link says so" {
+  tab = open_tab(each("/?set=r-d", "/?set=", "/?workshop=r-", "/?puzzle=hat"))
+  expect tab.is_visible("This link has lost some teeth")
+  tab.click("Choose a puzzle")
+  expect tab.is_visible("0 of 12 closed")
+}
+
+test "a set that uses the search's whole budget is undecided, and can still be played" {
+  set_time_limit(120s)
+  tab = open_tab("/?workshop=drd-rrrd.rd-ddrr.rrd-drdr.d-drd.dddd-drd")
+  wait(1s)
+  expect verdict(tab) == "Undecided"
+  tab.click("Play this set")
+  add_chain(tab, "D")
+  tab.click("Hint")
+  tab.click("Puzzles")
+  expect listed_chain(tab) == "D"
+}
