@@ -1,6 +1,9 @@
 // The screen on which a puzzle is played.
 import icons { Icon }
+import widgets/shortcuts
 import ./aids { Aids }
+import ./commands { Action }
+import ./frame { Frame }
 import ./game { game }
 import ./notation
 import ./puzzle { Garment, Puzzle, advice }
@@ -13,48 +16,70 @@ import ./tray { Tray }
 import ./words
 
 // Give it a `key`, since a game is for one puzzle.
-pub view Play(puzzle: Puzzle, on.browse) {
+pub view Play(puzzle: Puzzle) {
   live playing = game(puzzle)
-  var pointed_at: Segment? = none
+  live keys = commands.adding(puzzle.pieces) + commands.editing
+  var listener = shortcuts.Listener()
+
+  fn run(action: Action) {
+    match action {
+      :add(piece) => @playing.add(piece)
+      :turn => @playing.turn()
+      :remove => @playing.remove()
+      :undo => @playing.undo()
+      :redo => @playing.redo()
+      :hint => @playing.step_hint()
+      :help => frame.open_help()
+    }
+  }
 
   <title>"{puzzle.title()} · The Uneven Zipper"</title>
+  <Frame
+    current={puzzle.garment}
+    on.keydown={if @listener.press(event, @keys) is some(action) { run(action) }}
+  >
+    <Table puzzle={puzzle} game={@playing}/>
+  </Frame>
+}
+
+view Table(puzzle: Puzzle, game: game) {
+  var pointed_at: Segment? = none
+
   <main class="play cloth-{puzzle.garment?.name else "homemade"}">
     <div class="scene">
       <Stage
-        chain={@playing.chain}
-        zipper={@playing.zipper}
-        selected={@playing.selected}
-        preview={if @playing.is_closed { none } else { @pointed_at }}
+        chain={game.chain}
+        zipper={game.zipper}
+        selected={game.selected}
+        preview={if game.is_closed { none } else { @pointed_at }}
       />
-      if @playing.is_closed { <Patch puzzle={puzzle} length={@playing.chain.size}/> }
+      if game.is_closed { <Patch puzzle={puzzle} length={game.chain.size}/> }
     </div>
     <Heading puzzle={puzzle}/>
     <div class="controls">
-      <Status zipper={@playing.zipper}>
-        if @playing.is_closed {
-          <Onward next={puzzle.garment?.next()} on.browse={on.browse()}/>
-        }
+      <Status zipper={game.zipper}>
+        if game.is_closed { <Onward next={puzzle.garment?.next()}/> }
       </Status>
       <Tray
         segments={puzzle.segments}
-        zipper={@playing.zipper}
-        hinted={@playing.hinted_piece}
-        on.add={@playing.add(value)}
+        zipper={game.zipper}
+        hinted={game.hinted_piece}
+        on.add={game.add(value)}
         on.point={@pointed_at = value}
       />
-      <Aids game={@playing}/>
-      <Strip game={@playing}/>
+      <Aids game={game}/>
+      <Strip game={game}/>
     </div>
   </main>
 }
 
-view Onward(next: Garment?, on.browse) {
+view Onward(next: Garment?) {
   if next is some(garment) {
     <a class="button primary" href="?puzzle={garment.name}" autofocus>
       "Next puzzle" <Icon name={icons.arrow_right}/>
     </a>
   } else {
-    <button class="primary" autofocus on.click={on.browse()}>"More puzzles"</button>
+    <button class="primary" autofocus on.click={frame.open_shelf()}>"More puzzles"</button>
   }
 }
 

@@ -1,5 +1,5 @@
-// Looks for the shortest way to close a chain. No program can decide that for every set (it's a
-// form of Post's correspondence problem), so a search has a budget, and may end without an answer.
+// Looks for the shortest way to close a chain. The tails may go on growing for ever, so a search
+// has a budget, and may end without an answer.
 import ./segment { Segment }
 import ./tail { Tail, compare, finishes, foretells, is_made_of, stays_in }
 import ./zipper { Zipper, is_solution }

@@ -1,0 +1,29 @@
+// The keys that play the game.
+import widgets/shortcuts { Command, Keys }
+import ./notation
+import ./segment { Segment }
+import ./words
+
+pub type Action = add(Segment) | turn | remove | undo | redo | hint | help
+
+pub const editing: List<Command<Action>> = [
+  Command { id: :turn, label: "Turn the last or selected segment", keys: "t" },
+  Command { id: :remove, label: "Remove it", keys: "backspace" },
+  Command { id: :undo, label: "Undo", keys: "mod+z" },
+  Command { id: :redo, label: "Redo", keys: "mod+shift+z" },
+  Command { id: :hint, label: "Ask for a hint, or follow it", keys: "h" },
+  Command { id: :help, label: "How to play", keys: "?" },
+]
+
+pub fn adding(pieces: [Segment]) -> List<Command<Action>> {
+  pieces.map(piece => Command {
+    id: Action.add(piece),
+    label: "Add {words.piece_name(piece)}",
+    keys: keys_for(piece),
+  })
+}
+
+fn keys_for(piece: Segment) -> Keys {
+  letter = notation.letter(piece.label).lower_ascii()
+  if piece.is_turned { "shift+{letter}" } else { letter }
+}

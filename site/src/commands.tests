@@ -1,0 +1,40 @@
+import test_tabs { css, open_tab }
+import ./reading { listed_chain }
+
+with test_tabs
+
+test "the game can be played from the keyboard" {
+  tab = open_tab("/?puzzle=pencils")
+  for key in ["shift+b", "a", "d", "b", "backspace", "c"] { tab.press(key) }
+  expect listed_chain(tab) == "bAC"
+  tab.press("t")
+  expect tab.is_visible("Zipped!")
+  tab.press("ctrl+z")
+  expect listed_chain(tab) == "bAC"
+  tab.press("ctrl+shift+z")
+  expect listed_chain(tab) == "bAc"
+}
+
+test "keys do nothing to an empty chain, and add nothing to a closed one" {
+  tab = open_tab("/")
+  for key in ["t", "backspace", "ctrl+z", "h", "h", "b", "a", "h"] { tab.press(key) }
+  expect listed_chain(tab) == "AB" and tab.is_visible("Hint")
+}
+
+test "keys don't reach the game through a dialog, and work again after it" {
+  tab = open_tab("/")
+  tab.press("?")
+  expect tab.has_text(css("dialog"), "Post's correspondence problem")
+  tab.press("a")
+  tab.press("escape")
+  tab.click("Puzzles")
+  tab.click("Close")
+  tab.press("b")
+  expect listed_chain(tab) == "B"
+}
+
+test "keys go to the new puzzle after a move to it" {
+  tab = open_tab("/")
+  for key in ["a", "b", "enter", "c"] { tab.press(key) }
+  expect tab.texts(css("h1")) == ["No. 2 Pencil case"] and listed_chain(tab) == "C"
+}
