@@ -85,3 +85,10 @@ test "saved text that doesn't close a puzzle earns nothing" {
   tab.reload()
   expect tab.is_visible("Shortest known: 2") and listed_chain(tab) == ""
 }
+
+test "the sound stays off once it's turned off" {
+  tab = open_tab("/")
+  tab.click("Turn the sound off")
+  tab.reload()
+  expect tab.is_visible("Turn the sound on")
+}

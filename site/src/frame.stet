@@ -16,6 +16,8 @@ pub fn open_help() { @popup = :help }
 
 // Each screen draws its own frame, so that it can hear the keys wherever the focus is.
 pub view Frame(current: Garment? = none, children: view(), ...div) {
+  is_muted = saved.settings.is_muted
+
   <div class="frame" ...>
     <header class="bar">
       <span class="name">"The Uneven Zipper"</span>
@@ -27,6 +29,13 @@ pub view Frame(current: Garment? = none, children: view(), ...div) {
       </a>
       <button class="ghost" on.click={open_help()}>
         <Icon name={icons.book_open}/><span class="label">"How to play"</span>
+      </button>
+      <button
+        class="ghost icon"
+        aria-label={if is_muted { "Turn the sound on" } else { "Turn the sound off" }}
+        on.click={saved.set_muted(not is_muted)}
+      >
+        <Icon name={if is_muted { icons.volume_x } else { icons.volume_2 }}/>
       </button>
     </header>
     children()

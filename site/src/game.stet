@@ -5,6 +5,7 @@ import ./hint { Hint }
 import ./puzzle { Puzzle }
 import ./saved
 import ./segment { Segment }
+import ./sound
 import ./zipper { Zipper }
 
 pub helper game(puzzle: Puzzle) {
@@ -33,6 +34,12 @@ pub helper game(puzzle: Puzzle) {
   fn settle() {
     @tip = none
     saved.record(puzzle, @chain)
+    sound.wake()
+    match @zipper.state() {
+      :jammed(_, _) => sound.jam()
+      :closed => sound.fanfare()
+      else => {}
+    }
   }
 
   // A closed zipper takes no more, so that one click too many can't open it again.

@@ -1,6 +1,7 @@
 // Moves the slider and the camera, a frame at a time.
 import ./camera { Camera }
 import ./geometry { Stretch }
+import ./sound
 import ./zipper { Zipper }
 
 // On a closed zipper, the slider runs this many rows past the last tooth, so that they all show.
@@ -32,6 +33,7 @@ pub helper motion(zipper: Zipper, selection: Stretch?) {
   }
 
   pub fn grab() {
+    sound.wake()
     @reach = @height
     @is_held = true
   }
@@ -46,6 +48,14 @@ pub helper motion(zipper: Zipper, selection: Stretch?) {
     rows_a_second = 5.0 + 2.0 * (@limit - @height)
     @reach = min(@height + rows_a_second * seconds, @limit)
     @camera = @camera.toward(@framing, seconds)
+  }
+
+  live teeth_passed = @height.floor().to_int_clamped(0, zipper.slider)
+
+  task click_past_teeth {
+    restart on @teeth_passed
+
+    if @teeth_passed > 0 { sound.tooth(zipper.left[@teeth_passed - 1]) }
   }
 
   task glide {

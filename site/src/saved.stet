@@ -14,7 +14,12 @@ pub fn record(puzzle: Puzzle, chain: [Segment]) {
 }
 
 // `design` is the set that was last on the workshop's bench.
-pub data Settings { dims_misfits: Bool = false, design: Text = "d-drd.rd-sdd.ss-r" }
+pub data Settings {
+  dims_misfits: Bool = false,
+  is_muted: Bool = false,
+  design: Text = "d-drd.rd-sdd.ss-r",
+}
+
 Settings is Json
 
 live settings_slot = storage.slot("zipper.settings", Settings {})
@@ -24,3 +29,5 @@ pub live settings = @settings_slot.value
 pub fn set_dims_misfits(is_on: Bool) { @settings_slot.change(it => it.dims_misfits = is_on) }
 
 pub fn set_design(design: Str) { @settings_slot.change(it => it.design = design) }
+
+pub fn set_muted(is_muted: Bool) { @settings_slot.change(it => it.is_muted = is_muted) }
