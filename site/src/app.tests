@@ -25,6 +25,9 @@ test "every supplied puzzle can be played to the end" {
   set_time_limit(120s)
   garment = each(Garment.all)
   tab = open_tab("/?puzzle={garment.name}")
+
+  // Without sound, the test can stay in the simulated browser, which is much quicker.
+  tab.click("Turn the sound off")
   add_chain(tab, garment.solution)
   expect tab.is_visible("Zipped!") and tab.is_visible("★ Shortest known")
   expect tab.texts(css(".patch strong")) == ["{garment.solution.size}"]
@@ -91,4 +94,15 @@ test "the sound stays off once it's turned off" {
   tab.click("Turn the sound off")
   tab.reload()
   expect tab.is_visible("Turn the sound on")
+}
+
+test "the page fits a small phone, with the zipper and all of the segments in view" {
+  tab = open_tab(each("/", "/?set=d-rrrr.drdr-drr.drr-rrrr.r-drdd.rr-rrrd"))
+  tab.resize(360, 640)
+  expect not tab.overflows_horizontally(css("html"))
+    and not tab.overflows_horizontally(css(".controls"))
+  expect tab.bounding_box(css(".stage")).height >= 190.0
+  expect tab.bounding_boxes(css(".piece")).all(box => box.y + box.height <= 640.0)
+  tab.click("Workshop")
+  expect not tab.overflows_horizontally(css(".workshop"))
 }

@@ -9,15 +9,20 @@ const widest_span = 24.0
 // Past this many rows, the teeth of a closed zipper would be too small to see.
 const widest_overview = 130.0
 
-// There's room under the slider for some joined teeth, and over the last tooth for one more
-// segment.
-const room_below = 4.5
-const room_above = 4.3
+// How many rows to leave under the slider and over the last tooth, and the fewest to show. A roomy
+// view has space to preview one more segment, and a tight one keeps the teeth large on a phone.
+pub table Fit | below: F64 | above: F64 | least: F64 {
+  roomy       | 4.5        | 4.3        | closest_span
+  tight       | 2.4        | 1.0        | 9.0
+}
+
+// Under this height there's only cloth.
+const lowest_view = -3.4
 
 // Shows the slider, and as much of what's above it as fits.
-pub fn Camera.following(slider: F64, rows: Int) -> Camera {
-  span = (F64(rows) - slider + room_below + room_above).clamp(closest_span, widest_span)
-  Camera { bottom: max(slider - room_below, -3.4), span }
+pub fn Camera.following(slider: F64, rows: Int, fit: Fit) -> Camera {
+  span = (F64(rows) - slider + fit.below + fit.above).clamp(fit.least, widest_span)
+  Camera { bottom: max(slider - fit.below, lowest_view), span }
 }
 
 // Shows a closed zipper from end to end, or the top of one that's too long for that.

@@ -6,7 +6,7 @@ import ./words
 
 pub type Action = add(Segment) | turn | remove | undo | redo | hint | help
 
-pub const editing: List<Command<Action>> = [
+const editing: List<Command<Action>> = [
   Command { id: :turn, label: "Turn the last or selected segment", keys: "t" },
   Command { id: :remove, label: "Remove it", keys: "backspace" },
   Command { id: :undo, label: "Undo", keys: "mod+z" },
@@ -15,15 +15,10 @@ pub const editing: List<Command<Action>> = [
   Command { id: :help, label: "How to play", keys: "?" },
 ]
 
-pub fn adding(pieces: [Segment]) -> List<Command<Action>> {
-  pieces.map(piece => Command {
-    id: Action.add(piece),
-    label: "Add {words.piece_name(piece)}",
-    keys: keys_for(piece),
-  })
-}
+pub fn with_pieces(pieces: [Segment]) -> List<Command<Action>> { pieces.map(adding) + editing }
 
-fn keys_for(piece: Segment) -> Keys {
+fn adding(piece: Segment) -> Command<Action> {
   letter = notation.letter(piece.label).lower_ascii()
-  if piece.is_turned { "shift+{letter}" } else { letter }
+  keys: Keys = if piece.is_turned { "shift+{letter}" } else { letter }
+  Command { id: :add(piece), label: "Add {words.piece_name(piece)}", keys }
 }

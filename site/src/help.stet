@@ -43,7 +43,7 @@ pub view Help(on.close) {
     </p>
     <section class="wide-only">
       <h3>"Keys"</h3>
-      <shortcuts.Sheet commands={commands.adding([example, example.turned()]) + commands.editing}/>
+      <shortcuts.Sheet commands={commands.with_pieces([example, example.turned()])}/>
     </section>
   </dialog.Dialog>
 }

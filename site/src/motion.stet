@@ -1,11 +1,15 @@
 // Moves the slider and the camera, a frame at a time.
-import ./camera { Camera }
+import ./camera { Camera, Fit }
 import ./geometry { Stretch }
 import ./sound
 import ./zipper { Zipper }
 
 // On a closed zipper, the slider runs this many rows past the last tooth, so that they all show.
 pub const overrun = 1.45
+
+fn fit_for_window() -> Fit {
+  if Window.matches_media("(max-width: 52rem), (max-height: 32rem)") { :tight } else { :roomy }
+}
 
 pub helper motion(zipper: Zipper, selection: Stretch?) {
   live is_closed = zipper.state() is :closed
@@ -18,12 +22,13 @@ pub helper motion(zipper: Zipper, selection: Stretch?) {
   // If a change puts a mismatch under the slider, it's drawn below that at once, and doesn't glide.
   pub live height = @reach.clamp(0.0, @limit)
 
-  pub var camera = Camera.following(0.0, 0)
+  var fit = fit_for_window()
+  pub var camera = Camera.following(0.0, 0, @fit)
 
   live usual_framing = if @is_closed {
     Camera.overview(zipper.rows())
   } else {
-    Camera.following(@height, zipper.rows())
+    Camera.following(@height, zipper.rows(), @fit)
   }
 
   live framing = if selection is some(rows) {
@@ -44,6 +49,11 @@ pub helper motion(zipper: Zipper, selection: Stretch?) {
 
   pub fn let_go() { @is_held = false }
 
+  fn jump() {
+    @reach = @limit
+    @camera = @framing
+  }
+
   fn advance(seconds: F64) {
     rows_a_second = 5.0 + 2.0 * (@limit - @height)
     @reach = min(@height + rows_a_second * seconds, @limit)
@@ -58,19 +68,27 @@ pub helper motion(zipper: Zipper, selection: Stretch?) {
     if @teeth_passed > 0 { sound.tooth(zipper.left[@teeth_passed - 1]) }
   }
 
+  task follow_window {
+    loop {
+      await Window.wait_for(["resize"])
+      @fit = fit_for_window()
+    }
+  }
+
   task glide {
     run while not @is_held and (@reach != @limit or @camera != @framing)
 
     var last_frame = await Window.next_frame()
     loop {
-      if Window.matches_media("(prefers-reduced-motion: reduce)") {
-        @reach = @limit
-        @camera = @framing
-      }
-
       // A hidden tab gets no frames, so a long gap counts as a short one.
       now = await Window.next_frame()
-      advance(min(now - last_frame, 50.0) / 1000.0)
+      seconds = min(now - last_frame, 50.0) / 1000.0
+      if Window.matches_media("(prefers-reduced-motion: reduce)") {
+        jump()
+      } else {
+        advance(seconds)
+      }
+
       last_frame = now
     }
   }

@@ -4,7 +4,7 @@
   min-height: 0;
 }
 
-.scene { grid-area: scene; position: relative; min-height: 0; overflow: clip; }
+.scene { grid-area: scene; container-type: inline-size; position: relative; min-height: 0; overflow: clip; }
 
 /* The cloth darkens toward the edges, which draws the eye to the zipper. */
 .scene::after {
@@ -45,7 +45,7 @@ h1 { font-size: 1.7rem; }
   position: absolute;
   z-index: 1;
   top: 50%;
-  left: 79%;
+  left: min(80%, 100% - 6.3em);
   display: grid;
   place-content: center;
   width: 11.5em;
@@ -58,7 +58,7 @@ h1 { font-size: 1.7rem; }
   background: repeating-linear-gradient(60deg, #fff3 0 1px, transparent 1px 3px), #ece2cb;
   box-shadow: 0 3px 8px #0009;
   color: #3c2408;
-  font: 1rem/1.1 var(--font-heading);
+  font: clamp(0.66rem, 2cqw, 1.25rem)/1.1 var(--font-heading);
   text-align: center;
   pointer-events: none;
 }
@@ -73,4 +73,23 @@ h1 { font-size: 1.7rem; }
 
 @keyframes sew-on {
   from { opacity: 0; scale: 1.8; rotate: -20deg; }
+}
+
+/* On a narrow screen the zipper goes above the controls, and stays in view while they scroll. */
+@media (max-width: 52rem) and (orientation: portrait) {
+  .play { grid-template: "heading" auto "scene" minmax(12rem, 1fr) "controls" minmax(0, 21rem) / minmax(0, 1fr); }
+  .heading { padding: 0.45rem 0.8rem; gap: 0 0.6rem; }
+  h1 { font-size: 1.25rem; }
+  .number { font-size: 0.9rem; }
+  .record, .advice { font-size: 0.8rem; }
+  .controls { gap: 0.5rem; padding: 0.55rem 0.8rem 0.8rem; }
+}
+
+/* On a phone that's held sideways, the heading gives up its room to the segments. */
+@media (max-height: 32rem) and (orientation: landscape) {
+  .play { grid-template-columns: minmax(0, 1fr) min(28rem, 58%); }
+  .heading { padding-block: 0.3rem 0; }
+  h1 { font-size: 1.15rem; }
+  .advice:not(:has(a)) { display: none; }
+  .controls { gap: 0.5rem; }
 }

@@ -18,7 +18,7 @@ import ./words
 // Give it a `key`, since a game is for one puzzle.
 pub view Play(puzzle: Puzzle) {
   live playing = game(puzzle)
-  live keys = commands.adding(puzzle.pieces) + commands.editing
+  live keys = commands.with_pieces(puzzle.pieces)
   var listener = shortcuts.Listener()
 
   fn run(action: Action) {

@@ -7,6 +7,7 @@ import ./segment { Tooth }
 var audio: AudioContext? = none
 
 pub fn wake() {
+  if saved.settings.is_muted { return }
   if @audio is none and window.supports("AudioContext") { @audio = AudioContext() }
 }
 

@@ -1,8 +1,9 @@
 // The picture of the zipper.
 import ./geometry { Opening, row_height, y_of }
 import ./motion
-import ./segment { Segment, Side }
+import ./segment { Segment, Side, Tooth }
 import ./tape
+import ./teeth
 import ./zipper { Zipper }
 
 // `preview` is a piece to show faintly, where it would go if it were added.
@@ -23,6 +24,14 @@ pub view Stage(chain: [Segment], zipper: Zipper, selected: Size?, preview: Segme
     on.pointercancel={@moving.let_go()}
   >
     <Paints/>
+    <rect
+      fill="url(#lining)"
+      x="-300"
+      y={y_of(camera.top())}
+      width="600"
+      height={camera.span * row_height}
+    />
+    if chain.is_empty() and preview is none { <Tag/> }
     for side in Side.all {
       <tape.Backing side={side} opening={opening} camera={camera}/>
     }
@@ -54,6 +63,22 @@ pub view Stage(chain: [Segment], zipper: Zipper, selected: Size?, preview: Segme
     }
     <Slider height={opening.slider} on.grab={@moving.grab()}/>
   </svg>
+}
+
+// A swing tag hangs in the opening until there are teeth to look at.
+view Tag() {
+  <g class="tag">
+    <path class="card" d="M-16 -232H16L40 -206V-104Q40 -98 34 -98H-34Q-40 -98 -40 -104V-206Z"/>
+    <circle cy="-219" r="4"/>
+    <path class="string" d="M0 -219V-420"/>
+    <text class="large" y="-190">"No teeth"</text>
+    <text class="large" y="-173">"yet"</text>
+    for i, tooth in Tooth.all key i {
+      <g transform="translate({(i - 1) * 21} -152) scale(0.8)"><teeth.Head tooth={tooth}/></g>
+    }
+    <text y="-124">"Pick a segment"</text>
+    <text y="-112">"to sew some on."</text>
+  </g>
 }
 
 // The bar that keeps the slider from running off an end.
@@ -101,6 +126,15 @@ view Paints() {
     >
       <rect width="2" height="5" fill="#ffffff12"/>
       <rect x="2" width="3" height="2" fill="#00000018"/>
+    </pattern>
+    <pattern
+      id="lining"
+      width="22"
+      height="22"
+      patternUnits="userSpaceOnUse"
+      patternTransform="rotate(45)"
+    >
+      <path d="M0 1H22M1 0V22" stroke="#ffffff0b" stroke-width="1.2"/>
     </pattern>
   </defs>
 }

@@ -13,3 +13,7 @@
 [role="status"] > span { color: var(--muted-foreground); }
 .jammed { border-color: #d33; background: #dd333318; }
 .closed { border-color: #2e9460; background: #2e94601c; }
+
+@media (max-width: 52rem), (max-height: 32rem) {
+  .reading { min-height: 3.6rem; padding-block: 0.15rem; }
+}

@@ -27,3 +27,17 @@
 .piece small { color: inherit; font-weight: 600; white-space: nowrap; }
 svg { width: 100%; max-width: 5.6rem; height: auto; }
 .patch { fill: var(--dye); }
+
+/* Where room is short, the pieces stand in a row, with each one's turned self beside it. */
+@media (max-width: 52rem) and (orientation: portrait), (max-height: 32rem) {
+  .tray { display: flex; flex-wrap: wrap; justify-content: center; gap: 0.25rem; }
+  .piece { flex: 1 1 0; min-width: 3.3rem; padding: 0.4rem 0.1rem 0.2rem; }
+  .tray:has(> :nth-child(8)) .piece { flex-basis: 22%; }
+  .tray:has(> :nth-child(10)) .piece { flex-basis: 18%; }
+  .piece svg { max-height: 3.8rem; }
+  .piece small { font-size: 0.7rem; }
+}
+
+@media (min-width: 80rem) and (min-height: 50rem) {
+  .piece svg { max-width: 6.4rem; }
+}
