@@ -106,3 +106,9 @@ test "the page fits a small phone, with the zipper and all of the segments in vi
   tab.click("Workshop")
   expect not tab.overflows_horizontally(css(".workshop"))
 }
+
+test "random clicks, keys and reloads never break the page" {
+  set_time_limit(120s)
+  tab = open_tab(each("/", "/?puzzle=backpack", "/?workshop=r-rd.sd-d", "/?set=rd-rdrd"))
+  tab.run_random_steps(60)
+}

@@ -6,7 +6,7 @@ import ./puzzle { Puzzle }
 import ./saved
 import ./segment { Segment }
 import ./sound
-import ./zipper { Zipper }
+import ./zipper { Zipper, count_fitting }
 
 pub helper game(puzzle: Puzzle) {
   pub var board = Board(saved.progress.draft(puzzle))
@@ -69,6 +69,8 @@ pub helper game(puzzle: Puzzle) {
     change(:keep(count))
     @selected_id = none
   }
+
+  pub fn unjam() { keep(count_fitting(@chain)) }
 
   pub live hinted_piece = if @tip is some(:go_on(more)) { more.first() } else { none }
 

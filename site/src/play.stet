@@ -58,7 +58,16 @@ view Table(puzzle: Puzzle, game: game) {
     <Heading puzzle={puzzle}/>
     <div class="controls">
       <Status zipper={game.zipper}>
-        if game.is_closed { <Onward next={puzzle.garment?.next()}/> }
+        match game.zipper.state() {
+          :closed => <Onward next={puzzle.garment?.next()}/>
+          :jammed(_, _) => <button
+            data-tip="Take back the segment that jammed, and any after it"
+            on.click={game.unjam()}
+          >
+            "Unjam"
+          </button>
+          else => {}
+        }
       </Status>
       <Tray
         segments={puzzle.segments}

@@ -1,4 +1,5 @@
 import test_tabs { css, open_blank_tab, open_tab, wait }
+import ./puzzle { Garment }
 import ./reading { drawn_teeth, slider_height }
 
 with test_tabs
@@ -71,4 +72,19 @@ test "the slider jumps for someone who has asked for less motion" {
   tab.click("Add A")
   wait(50ms)
   expect slider_height(tab) == 1.0
+}
+
+test "a long zipper that has closed is shown from end to end" {
+  set_time_limit(120s)
+  tab = open_tab("/?puzzle=circus")
+  tab.store(
+    :local,
+    "zipper.progress",
+    `{"attempts":{"d-rds.rds-s.dds-rr":{"draft":"?"}}}`.replace("?", Garment.circus.solution),
+  )
+  tab.reload()
+  wait(4s)
+  left = drawn_teeth(tab, ".sewn.left")
+  expect left.size == 109 and left.starts_with("sdrrd") and left == drawn_teeth(tab, ".sewn.right")
+  expect slider_height(tab) > 109.0
 }

@@ -68,3 +68,12 @@ test "a selected segment is brought into view, far above a jam" {
   expect drawn_teeth(tab, ".selected.left") == "rdr" and drawn_teeth(tab, ".selected.right") == "r"
   expect tab.bounding_boxes(css(".selected .patch")).all(box => box.y > 0.0)
 }
+
+test "Unjam takes back the segment that jammed and those after it, and no others" {
+  tab = open_tab("/")
+  add_chain(tab, "Ab")
+  expect not tab.is_visible("Unjam")
+  add_chain(tab, "ABB")
+  tab.click("Unjam")
+  expect listed_chain(tab) == "Ab" and tab.is_visible("The right tape needs")
+}

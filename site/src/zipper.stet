@@ -84,13 +84,22 @@ pub fn Zipper.fits(self, piece: Segment) -> Bool {
   count_agreeing(left, right) == min(left.size, right.size)
 }
 
+// The number of segments that come before the one that jams the slider.
+pub fn count_fitting(chain: [Segment]) -> Size {
+  for at, piece in chain {
+    if not Zipper(chain[..at]).fits(piece) { return at }
+  }
+
+  chain.size
+}
+
 pub fn closes(chain: [Segment]) -> Bool {
   claim result == is_solution(chain)
 
   Zipper(chain).state() is :closed
 }
 
-// The page tells a player to take a jam back, so building on it must never be the way to win.
+// The page offers to take a jam back, so building on one must never be the way to win.
 pub proof fn a_jam_is_final(chain: [Segment], more: [Segment]) {
   claim if Zipper(chain).state() is :jammed(_, _) { not is_solution(chain + more) }
 }

@@ -27,3 +27,11 @@ test "tapes that end together have to match too" {
   expect closes(chain_of(purse, "AB"))
   expect not closes(chain_of(purse, "BA"))
 }
+
+// The advice for the puzzle "Boot" promises this.
+test "a chain whose tail reads the same both ways is closed by retracing it, turned" {
+  half = chain_of("d-ssr.d-drs.sds-s", "CbA")
+  :open(_, tail) = Zipper(half).state() else panic("it isn't open")
+  expect tail == tail.reversed()
+  expect closes(half + half.reversed().map(piece => piece.turned()))
+}
