@@ -30,3 +30,7 @@ h2 { font-family: var(--font-heading); }
 .cloth-tent { --cloth: #7d6220; --thread: #fff3d1; }
 .cloth-circus { --cloth: #a32630; --thread: #ffe27a; }
 .cloth-homemade { --cloth: #6b6152; --thread: #ffb3a1; }
+
+@media (min-width: 105rem) and (min-height: 58rem) {
+  :root { font-size: 115%; }
+}

@@ -51,3 +51,10 @@ test "pointing at a segment previews it without adding it" {
   tab.hover("Hint")
   expect tab.count(css(".preview")) == 0
 }
+
+test "a hint whose search runs out doesn't call the chain a dead end" {
+  tab = open_tab("/?puzzle=boot")
+  add_chain(tab, "c")
+  tab.click("Hint")
+  expect tab.is_visible("The search ran out from here. There's a way on if you take back 1.")
+}

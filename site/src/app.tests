@@ -17,8 +17,7 @@ test "the first puzzle closes with A and then B" {
 test "a mismatch jams the slider" {
   tab = open_tab("/")
   tab.click("Add A turned")
-  expect tab.is_visible("Jammed at tooth 1")
-    and tab.is_visible("A square tooth meets a diamond one.")
+  expect tab.is_visible("Jammed at tooth 1") and tab.is_visible("It's square against diamond.")
 }
 
 test "every supplied puzzle can be played to the end" {

@@ -35,6 +35,7 @@ h1 { font-size: 1.7rem; }
   grid-area: controls;
   display: grid;
   grid-template-columns: minmax(0, 1fr);
+  grid-auto-rows: max-content;
   align-content: start;
   gap: 0.8rem;
   padding: 0.4rem 1.4rem 1.2rem;

@@ -10,7 +10,7 @@
 }
 
 [role="status"] { display: grid; min-width: 0; gap: 0.1rem; line-height: 1.5rem; }
-[role="status"] > span { color: var(--muted-foreground); }
+[role="status"] > span { font-size: 0.875rem; color: var(--muted-foreground); }
 .reading > :global(:is(a, button)) { flex: none; }
 .jammed { border-color: #d33; background: #dd333318; }
 .closed { border-color: #2e9460; background: #2e94601c; }

@@ -13,7 +13,7 @@ pub view Status(zipper: Zipper, children: view()) {
       match state {
         :empty => <span>"Teeth are read from the bottom up."</span>
         :open(_, tail) => <teeth.Row teeth={tail}/>
-        :jammed(left, right) => <span>"A {left.name} tooth meets a {right.name} one."</span>
+        :jammed(left, right) => <span>"It's {left.name} against {right.name}."</span>
         :closed => <span>"All {zipper.slider} pairs of teeth match."</span>
       }
     </div>

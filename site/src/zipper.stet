@@ -79,6 +79,11 @@ pub fn Zipper.state(self) -> State {
 
 // Whether the teeth would still agree as far as they both go, with this piece added.
 pub fn Zipper.fits(self, piece: Segment) -> Bool {
+  claim result
+    == every row in 0..min(@left.size + piece.left.size, @right.size + piece.right.size) {
+      (@left + piece.left)[row] == (@right + piece.right)[row]
+    }
+
   left = @left + piece.left
   right = @right + piece.right
   count_agreeing(left, right) == min(left.size, right.size)
