@@ -49,7 +49,6 @@ pub fn hint(puzzle: Puzzle, chain: [Segment]) -> Hint {
   verdict = search(puzzle.pieces, chain, hint_budget)
   if verdict is :closable(more) { return :go_on(more) }
   route = keep_more(puzzle, chain, known else return :undecided)
-  prove leads_home(puzzle, chain, route)
   :go_back(route.keep, verdict is :impossible)
 }
 

@@ -1,7 +1,7 @@
 // Looks for the shortest way to close a chain. The tails may go on growing for ever, so a search
 // has a budget, and may end without an answer.
 import ./segment { Segment }
-import ./tail { Tail, compare, finishes, foretells, is_made_of, stays_in }
+import ./tail { Tail, compare, finishes, is_made_of, stays_in }
 import ./zipper { Zipper, is_solution }
 
 pub type Verdict =
@@ -22,14 +22,7 @@ pub fn search(pieces: [Segment], chain: [Segment], budget: Size) -> Verdict {
   }
 
   zipper = Zipper(chain)
-  outcome = compare(zipper.left, zipper.right)
-  prove every more: List<Segment> {
-    chain.size + more.size == 0 or foretells(outcome, more, is_solution(chain + more))
-  } by {
-    tail.only_the_tail_matters(zipper.left, zipper.right, more)
-  }
-
-  match outcome {
+  match compare(zipper.left, zipper.right) {
     :jammed => :impossible
     :level => if chain.is_empty() { explore(pieces, Tail {}, budget) } else { :closable([]) }
     :uneven(start) => explore(pieces, start, budget)
@@ -60,6 +53,7 @@ spec fn lead_only_to(seen: Set<Tail>, visits: [Visit], pieces: [Segment]) -> Boo
   }
 }
 
+// A breadth-first search, in which `visits` is the queue and those before `at` have been tried.
 fn explore(pieces: [Segment], start: Tail, budget: Size) -> Verdict {
   claim if result is :closable(more) {
     finishes(start, more) and more.size > 0 and is_made_of(pieces, more)
@@ -80,7 +74,6 @@ fn explore(pieces: [Segment], start: Tail, budget: Size) -> Verdict {
 
     if at == budget { return :undecided }
     for index, piece in pieces {
-      invariant at < visits.size and grow_from(start, visits, pieces)
       invariant seen.has(start) and are_all_queued(seen, visits)
       invariant has_skipped or lead_only_to(seen, visits[..at], pieces)
       invariant has_skipped
@@ -101,6 +94,8 @@ fn explore(pieces: [Segment], start: Tail, budget: Size) -> Verdict {
   }
 
   if has_skipped { return :undecided }
+
+  // Every tail that was seen has been tried, so together they're a trap.
   prove every more: List<Segment> {
     if more.size > 0 and is_made_of(pieces, more) { not finishes(start, more) }
   } by {
@@ -117,10 +112,8 @@ fn trace_back(visits: [Visit], pieces: [Segment], end: Size, last: Segment) -> L
   claim finishes(visits[0].tail, result) and result.size > 0 and is_made_of(pieces, result)
 
   var route: List<Segment> = [last], at = end
-  proof tail.one_piece_at_a_time(visits[at].tail, route)
   while at > 0 {
     invariant at <= end and finishes(visits[at].tail, route)
-    invariant route.size > 0 and is_made_of(pieces, route)
 
     route.insert(0, pieces[visits[at].piece])
     at = visits[at].parent

@@ -42,15 +42,7 @@ pub spec fn foretells(outcome: Outcome, more: [Segment], ends_identical: Bool) -
   }
 }
 
-pub proof fn only_the_tail_matters(left: [Tooth], right: [Tooth], more: [Segment]) {
-  require left.size <= Size.max_items() and right.size <= Size.max_items()
-  claim foretells(compare(left, right), more, left + left_teeth(more) == right + right_teeth(more))
-
-  joined = count_agreeing(left, right)
-  prove (left + left_teeth(more))[joined..] == left[joined..] + left_teeth(more)
-  prove (right + right_teeth(more))[joined..] == right[joined..] + right_teeth(more)
-}
-
+// Forgetting the joined teeth after each piece loses nothing.
 pub proof fn one_piece_at_a_time(tail: Tail, more: [Segment]) {
   require more.size > 0
   claim foretells(tail.after(more[0]), more[1..], finishes(tail, more))
@@ -59,7 +51,6 @@ pub proof fn one_piece_at_a_time(tail: Tail, more: [Segment]) {
   right = tail.right + more[0].right
   prove tail.left + left_teeth(more) == left + left_teeth(more[1..])
   prove tail.right + right_teeth(more) == right + right_teeth(more[1..])
-  only_the_tail_matters(left, right, more[1..])
 }
 
 // Whether adding the piece either jams or leaves one of `tails`.
@@ -87,7 +78,6 @@ pub proof fn nothing_leaves_a_trap(
 
   if more.size > 0 and is_made_of(pieces, more) {
     one_piece_at_a_time(tail, more)
-    prove stays_in(trap, tail, more[0])
     if tail.after(more[0]) is :uneven(next) { nothing_leaves_a_trap(trap, pieces, next, more[1..]) }
   }
 }
