@@ -88,3 +88,21 @@ test "a long zipper that has closed is shown from end to end" {
   expect left.size == 109 and left.starts_with("sdrrd") and left == drawn_teeth(tab, ".sewn.right")
   expect slider_height(tab) > 109.0
 }
+
+test "each outline is level with the tooth that it has to match" {
+  tab = open_tab("/")
+  tab.click("Add B")
+  wait(2s)
+  outlines = tab.bounding_boxes(css(".outline.left .head"))
+  teeth = tab.bounding_boxes(css(".sewn.right .head"))[1..].map(box => box.y + box.height / 2.0)
+  expect outlines.size == 2
+  for i, box in outlines { expect (box.y + box.height / 2.0 - teeth[i]).abs() < 1.0 }
+}
+
+test "a turned segment's letter is upside down, on the tapes and in the chain" {
+  tab = open_tab("/")
+  tab.click("Add A")
+  tab.click("Add B turned")
+  expect tab.texts(css(".stage .letter[transform$='rotate(180)']")) == ["B", "B"]
+  expect tab.texts(css(".links .turned")) == ["B"]
+}
