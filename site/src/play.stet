@@ -112,7 +112,8 @@ view Heading(puzzle: Puzzle) {
 
 // The badge that's sewn on when the zipper closes.
 view Patch(puzzle: Puzzle, length: Size) {
-  shortest = puzzle.solution()?.size else length
+  // The player's own chain may be all that's known of a set that the search left undecided.
+  shortest = min(puzzle.solution()?.size else length, saved.progress.best(puzzle) else length)
 
   <div class="patch" class.perfect={length <= shortest}>
     <span>"Closed with"</span>
