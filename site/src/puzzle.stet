@@ -60,6 +60,10 @@ pub type Puzzle {
 
 // The table's solution is checked by the game's own rule each time that a puzzle is opened.
 pub fn Garment.puzzle(self) -> Puzzle {
+  claim result.garment == self and notation.read_set(@set) == result.segments
+  claim result.verdict is :closable(chain)
+    and notation.read_chain(result.segments, @solution) == chain
+
   segments = notation.read_set(@set) else panic("{@title} has a bad set")
   chain = notation.read_chain(segments, @solution) else panic("{@title} has a bad chain")
   if not closes(chain) { panic("{@title}'s solution doesn't close it") }
@@ -67,6 +71,8 @@ pub fn Garment.puzzle(self) -> Puzzle {
 }
 
 pub fn Puzzle.homemade(segments: [Segment]) -> Puzzle {
+  claim result.garment is none and result.segments == segments
+
   pieces = both_ways(segments)
   Puzzle { garment: none, segments, pieces, verdict: search.search(pieces, [], homemade_budget) }
 }
@@ -74,5 +80,10 @@ pub fn Puzzle.homemade(segments: [Segment]) -> Puzzle {
 pub fn Puzzle.title(self) -> Str { @garment?.title else "Homemade" }
 
 pub fn Puzzle.solution(self) -> List<Segment>? {
+  claim match result {
+    some(chain) => @verdict == :closable(chain)
+    none => @garment is none and @verdict is not :closable(_)
+  }
+
   if @verdict is :closable(chain) { chain } else { none }
 }

@@ -19,3 +19,11 @@ test "a homemade set has a solution only if the search finds one" {
   expect Puzzle.homemade(set_of("r-rd")).solution()?.size == 2
   expect Puzzle.homemade(set_of("rd-rdrd")).verdict == :undecided
 }
+
+// The claims say nothing about a call that panics, as this one would on a mistake in the table.
+test "every supplied puzzle opens, under its own name and with a set of its own" {
+  garment = each(Garment.all)
+  puzzle = garment.puzzle()
+  expect puzzle.title() == garment.title and notation.write_set(puzzle.segments) == garment.set
+  expect Garment.all.count(other => other.set == garment.set) == 1
+}

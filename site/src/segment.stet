@@ -43,6 +43,12 @@ pub fn Segment.run(self, side: Side) -> [Tooth] {
   if side == :left { @left } else { @right }
 }
 
+// A set has from one to five segments, which lie unturned and are labeled in order.
+pub spec fn is_set(segments: [Segment]) -> Bool {
+  1 <= segments.size <= 5
+    and every at, segment in segments { segment.label == at and not segment.is_turned }
+}
+
 // Every piece that a chain may use: each segment as it lies, and then turned.
 pub fn both_ways(segments: [Segment]) -> List<Segment> {
   claim every segment in segments { result.has(segment) and result.has(segment.turned()) }

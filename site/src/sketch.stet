@@ -1,7 +1,9 @@
 // A homemade set while it's being designed.
 import random
 import ./search
-import ./segment { Label, Run, Segment, Side, Tooth, both_ways }
+import ./segment { Label, Run, Segment, Side, Tooth, both_ways, is_set }
+import ./tail { is_made_of }
+import ./zipper { is_solution }
 
 // Unlike a segment, a sketch may have tapes of the same length, on the way to something else.
 pub data Sketch { left: Run, right: Run }
@@ -28,6 +30,15 @@ pub fn Sketch.apply(edit self, side: Side, stitch: Stitch) {
 
 // Returns none unless the sketches make a set that keeps the rules.
 pub fn to_segments(sketches: [Sketch]) -> List<Segment>? {
+  claim (result is none) == (sketches.size > 5 or sketches.any(it => it.left.size == it.right.size))
+  claim if result is some(segments) {
+    segments.size == sketches.size
+      and (segments.is_empty() or is_set(segments))
+      and every at, segment in segments {
+        segment.left == sketches[at].left and segment.right == sketches[at].right
+      }
+  }
+
   var segments = List<Segment>()
   for at, sketch in sketches {
     if sketch.is_even() { return none }
@@ -40,8 +51,20 @@ pub fn to_segments(sketches: [Sketch]) -> List<Segment>? {
 const shortest_invention = 8
 const invention_budget = 300
 
+// Whether the chain closes the set, and is worth looking for.
+spec fn is_good_solution(segments: [Segment], chain: [Segment]) -> Bool {
+  is_solution(chain)
+    and is_made_of(both_ways(segments), chain)
+    and chain.size >= 8
+    and every segment in segments { chain.has(segment) or chain.has(segment.turned()) }
+}
+
 // Draws sets of three until one makes a good puzzle. That takes a few hundred tries.
 pub fn invent(seed: Int) -> List<Sketch> {
+  claim result.size == 3
+  claim to_segments(result) is some(segments)
+    and any chain: List<Segment> { is_good_solution(segments, chain) }
+
   var rng = random.new(seed)
   loop {
     sketches =

@@ -1,3 +1,4 @@
+import ./helpers { set_of }
 import ./notation
 import ./puzzle { Puzzle }
 
@@ -10,7 +11,16 @@ test "a stitch changes one tape, and never leaves it bare or too long" {
   expect notation.write_sketches([sketch]) == "r-rsrr"
 }
 
-test "an invented set has a solution of at least eight segments" {
+test "an invented set has a solution of at least eight segments, which uses them all" {
   segments = to_segments(invent(each(0..10))) else panic("it isn't a set")
-  expect (Puzzle.homemade(segments).solution()?.size else 0) >= 8
+  chain = Puzzle.homemade(segments).solution() else panic("it has no solution")
+  expect chain.size >= 8
+  expect Set.of(chain.map(piece => piece.label)).size == 3
+}
+
+test "a set with a spare segment, or a short solution, isn't a good puzzle" {
+  expect is_good_puzzle(set_of("dd-r.rdr-r.d-dsd"))
+  expect not is_good_puzzle(set_of("d-rdr.rdrr-rr.s-dd"))
+  expect Puzzle.homemade(set_of("d-rdr.rdrr-rr.s-dd")).solution()?.size == 16
+  expect not is_good_puzzle(set_of("d-ssr.d-drs.sds-s"))
 }
