@@ -9,7 +9,7 @@ import ./sound
 import ./zipper { Zipper, count_fitting }
 
 pub helper game(puzzle: Puzzle) {
-  pub var board = Board(saved.progress.draft(puzzle))
+  pub var board = Board(puzzle.segments, saved.progress.draft(puzzle))
   var history = undo.History<Board>.new()
   var selected_id: Int? = none
 

@@ -9,6 +9,13 @@ pub spec fn is_solution(chain: [Segment]) -> Bool {
   left_teeth(chain) == right_teeth(chain) and left_teeth(chain).size > 0
 }
 
+// Whether some row has two teeth that differ.
+pub spec fn has_mismatch(chain: [Segment]) -> Bool {
+  any row in 0..min(left_teeth(chain).size, right_teeth(chain).size) {
+    left_teeth(chain)[row] != right_teeth(chain)[row]
+  }
+}
+
 // Counts the pairs of teeth that agree, from the bottom up to the first mismatch.
 pub fn count_agreeing(left: [Tooth], right: [Tooth]) -> Size {
   claim result <= left.size and result <= right.size
@@ -91,6 +98,15 @@ pub fn Zipper.fits(self, piece: Segment) -> Bool {
 
 // The number of segments that come before the one that jams the slider.
 pub fn count_fitting(chain: [Segment]) -> Size {
+  // That's the longest start of the chain that isn't jammed.
+  claim result <= chain.size and not has_mismatch(chain[..result])
+  claim every count in result + 1..=chain.size { has_mismatch(chain[..count]) }
+
+  // So taking back the rest never costs the player a way to win.
+  claim every more: List<Segment> {
+    every count in result + 1..=chain.size { not is_solution(chain[..count] + more) }
+  }
+
   for at, piece in chain {
     if not Zipper(chain[..at]).fits(piece) { return at }
   }
@@ -107,4 +123,8 @@ pub fn closes(chain: [Segment]) -> Bool {
 // The page offers to take a jam back, so building on one must never be the way to win.
 pub proof fn a_jam_is_final(chain: [Segment], more: [Segment]) {
   claim if Zipper(chain).state() is :jammed(_, _) { not is_solution(chain + more) }
+}
+
+pub proof fn only_a_mismatch_jams(chain: [Segment]) {
+  claim (Zipper(chain).state() is :jammed(_, _)) == has_mismatch(chain)
 }
