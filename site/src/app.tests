@@ -88,6 +88,16 @@ test "saved text that doesn't close a puzzle earns nothing" {
   expect tab.is_visible("Shortest known: 2") and listed_chain(tab) == ""
 }
 
+test "a long saved best that doesn't close is no win, and gives way to a longer one that does" {
+  tab = open_tab("/?puzzle=jeans")
+  tab.click("Turn the sound off")
+  tab.store(:local, "zipper.progress", `{"attempts":{"d-drd.ds-sdr":{"best":"AbBaA"}}}`)
+  tab.reload()
+  expect tab.texts(css(".record")) == ["Shortest known: 4"]
+  add_chain(tab, "AbAaAaBa")
+  expect tab.texts(css(".record")) == ["Shortest known: 4 · Your best: 8"]
+}
+
 test "the sound stays off once it's turned off" {
   tab = open_tab("/")
   tab.click("Turn the sound off")

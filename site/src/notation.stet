@@ -137,8 +137,9 @@ pub fn read_chain(segments: [Segment], text: Str) -> List<Segment>? {
 }
 
 pub proof fn a_chain_reads_back(segments: [Segment], chain: [Segment]) {
-  require is_set(segments) and is_made_of(both_ways(segments), chain)
-  claim read_chain(segments, write_chain(chain)) == chain
+  claim if is_set(segments) and is_made_of(both_ways(segments), chain) {
+    read_chain(segments, write_chain(chain)) == chain
+  }
 }
 
 pub proof fn a_set_reads_back(segments: [Segment]) {

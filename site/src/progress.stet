@@ -3,7 +3,8 @@ import json { Json }
 import ./notation
 import ./puzzle { Garment, Puzzle }
 import ./segment { Segment }
-import ./zipper { closes }
+import ./tail { is_made_of }
+import ./zipper { closes, is_solution }
 
 // Both are chains, as notation.stet writes them. `best` is empty until the zipper has been closed.
 pub data Attempt { draft: Text = "", best: Text = "" }
@@ -17,18 +18,58 @@ fn Progress.attempt(self, puzzle: Puzzle) -> Attempt {
 }
 
 pub fn Progress.draft(self, puzzle: Puzzle) -> List<Segment> {
+  claim is_made_of(puzzle.pieces, result)
+
   notation.read_chain(puzzle.segments, @attempt(puzzle).draft) else []
 }
 
 // The length of the shortest chain that has closed the puzzle. Saved text can be edited, so the
 // chain is checked again.
 pub fn Progress.best(self, puzzle: Puzzle) -> Size? {
+  // Whatever was saved, a best is the length of a chain that does close this puzzle.
+  claim if result is some(length) {
+    any chain: List<Segment> {
+      chain.size == length and is_solution(chain) and is_made_of(puzzle.pieces, chain)
+    }
+  }
+
   chain = try notation.read_chain(puzzle.segments, @attempt(puzzle).best)
   if closes(chain) { chain.size } else { none }
 }
 
 pub fn Progress.record(edit self, puzzle: Puzzle, chain: [Segment]) {
-  is_best = closes(chain) and chain.size < (@best(puzzle) else Size.max_items())
+  require chain.all(piece => puzzle.pieces.has(piece))
+
+  spec before = old self
+  claim @draft(puzzle) == chain
+  claim @best(puzzle)
+    == if is_solution(chain) {
+      some(min(chain.size, before.best(puzzle) else chain.size))
+    } else {
+      before.best(puzzle)
+    }
+
+  claim every other: Puzzle {
+    if other.segments != puzzle.segments { @attempt(other) == before.attempt(other) }
+  }
+
+  // No puzzle's best is ever lost, or made worse.
+  claim every played: Puzzle {
+    if before.best(played) is some(earlier) { @best(played) is some(now) and now <= earlier }
+  }
+
+  // What's saved is found again, and no other puzzle is saved under the same key.
+  proof notation.a_chain_reads_back(puzzle.segments, chain)
+  proof notation.a_set_reads_back(puzzle.segments)
+  prove every other: Puzzle {
+    if other.segments != puzzle.segments {
+      notation.write_set(other.segments) != notation.write_set(puzzle.segments)
+    }
+  } by {
+    notation.a_set_reads_back(other.segments)
+  }
+
+  is_best = closes(chain) and (@best(puzzle) is not some(best) or chain.size < best)
   edit attempt = @attempts.get_or_insert(notation.write_set(puzzle.segments), Attempt {})
   attempt.draft = notation.write_chain(chain)
   if is_best { attempt.best = attempt.draft }

@@ -1,7 +1,7 @@
 // The supplied puzzles, and the ones that people make.
 import ./notation
 import ./search
-import ./segment { Segment, both_ways }
+import ./segment { Segment, both_ways, is_set }
 import ./tail { is_made_of }
 import ./zipper { closes, is_solution }
 
@@ -48,7 +48,7 @@ pub type Puzzle {
   pub readonly pieces: List<Segment>,
   pub readonly verdict: search.Verdict,
 }
-  claim @pieces == both_ways(@segments)
+  claim is_set(@segments) and @pieces == both_ways(@segments)
   // Every supplied puzzle has a known solution.
   claim @garment is none or @verdict is :closable(_)
   claim if @verdict is :closable(chain) { is_solution(chain) and is_made_of(@pieces, chain) }
@@ -71,6 +71,7 @@ pub fn Garment.puzzle(self) -> Puzzle {
 }
 
 pub fn Puzzle.homemade(segments: [Segment]) -> Puzzle {
+  require is_set(segments)
   claim result.garment is none and result.segments == segments
 
   pieces = both_ways(segments)

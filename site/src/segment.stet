@@ -44,7 +44,7 @@ pub fn Segment.run(self, side: Side) -> [Tooth] {
 }
 
 // A set has from one to five segments, which lie unturned and are labeled in order.
-pub spec fn is_set(segments: [Segment]) -> Bool {
+pub fn is_set(segments: [Segment]) -> Bool {
   1 <= segments.size <= 5
     and every at, segment in segments { segment.label == at and not segment.is_turned }
 }
