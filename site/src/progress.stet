@@ -78,3 +78,8 @@ pub fn Progress.record(edit self, puzzle: Puzzle, chain: [Segment]) {
 pub fn Progress.first_open(self) -> Garment? {
   Garment.all.first_where(garment => @best(garment.puzzle()) is none)
 }
+
+// So the heading never has both a best and "can never close" to report.
+pub proof fn a_set_with_a_best_is_not_impossible(progress: Progress, puzzle: Puzzle) {
+  claim if progress.best(puzzle) is not none { puzzle.verdict is not :impossible }
+}

@@ -17,6 +17,8 @@ pub fn describe_piece(piece: Segment) -> Text {
 }
 
 pub fn headline(state: State, slider: Int) -> Text {
+  claim (result == "Zipped!") == (state is :closed)
+
   match state {
     :empty => "Pick a segment to begin."
     :open(behind, _) => "The {behind.name} tape needs"
@@ -26,6 +28,9 @@ pub fn headline(state: State, slider: Int) -> Text {
 }
 
 pub fn record(verdict: Verdict, best: Size?) -> Text {
+  claim (result == "This set can never close") == (verdict is :impossible)
+  claim (result == "Undecided") == (verdict is :undecided and best is none)
+
   yours = if best is some(length) { " · Your best: {length}" } else { "" }
   match verdict {
     :closable(chain) => "Shortest known: {min(chain.size, best else chain.size)}{yours}"
@@ -35,26 +40,29 @@ pub fn record(verdict: Verdict, best: Size?) -> Text {
 }
 
 pub fn hint_text(hint: Hint, chain_length: Int) -> Text {
+  claim (result == "No chain of these segments can close.") == (hint is :impossible)
+  claim result.starts_with("This chain can never close.") == (hint is :go_back(_, true))
+  claim result.starts_with("Undecided") == (hint is :undecided)
+
   match hint {
     :go_on([]) => "It's closed."
     :go_on([last]) => "{piece_name(last)} closes it."
     :go_on(more) => "Try {piece_name(more[0])}. It can close in {more.size} more."
-    :go_back(keep, is_dead_end) => {
-      why = if is_dead_end {
-        "This chain can never close."
-      } else {
-        "The search ran out from here."
-      }
-
-      "{why} There's a way on if you take back {chain_length - keep}."
-    }
+    :go_back(keep, true) => "This chain can never close. {way_on(chain_length - keep)}"
+    :go_back(keep, false) => "The search ran out from here. {way_on(chain_length - keep)}"
     :impossible => "No chain of these segments can close."
     :undecided => "Undecided: the search ran out without finding a way to close it."
   }
 }
 
+fn way_on(count: Int) -> Text { "There's a way on if you take back {count}." }
+
 // A title, and a sentence or two to go under it.
 pub fn verdict_text(verdict: Verdict) -> (Text, Text) {
+  claim (result.0 == "It closes") == (verdict is :closable(_))
+  claim (result.0 == "It can never close") == (verdict is :impossible)
+  claim (result.0 == "Undecided") == (verdict is :undecided)
+
   match verdict {
     :closable(chain) => ("It closes", "The search found a chain of {chain.size} segments. Can you?")
     :impossible => (

@@ -32,6 +32,20 @@ test "a search that runs out is undecided wherever it's reported" {
   expect tab.is_visible("Undecided: the search ran out without finding a way to close it.")
 }
 
+// The search would have to try 23,125 tails to find this chain.
+test "an undecided set that the player closes is headed by their best" {
+  set_time_limit(120s)
+  tab = open_tab("/?set=s-rsrd.d-rr.r-drsr.r-drs")
+  tab.click("Turn the sound off")
+  expect tab.texts(css(".record")) == ["Undecided"]
+  add_chain(tab, "cacbCAcBaAbCacBCAC")
+  expect tab.is_visible("Zipped!") and tab.is_visible("★ Shortest known")
+  expect tab.texts(css(".record")) == ["Your best: 18"]
+  tab.click("Start over")
+  tab.reload()
+  expect tab.texts(css(".record")) == ["Your best: 18"]
+}
+
 test "a segment with even sides can't be played or shared" {
   tab = open_tab("/?workshop=r-rd")
   tab.click("Lengthen A's left tape")
