@@ -1,5 +1,6 @@
 // The supplied puzzles, and the ones that people make.
 import ./notation
+import ./reach { needs_more_than, runs_out }
 import ./search
 import ./segment { Segment, both_ways, is_set }
 import ./tail { is_made_of }
@@ -52,6 +53,11 @@ pub type Puzzle {
   // Every supplied puzzle has a known solution.
   claim @garment is none or @verdict is :closable(_)
   claim if @verdict is :closable(chain) { is_solution(chain) and is_made_of(@pieces, chain) }
+  // A homemade set gets the whole search that README.md promises.
+  claim if @verdict is :undecided { runs_out(@pieces, [], 20_000) }
+  claim if @garment is none and @verdict is :closable(chain) {
+    needs_more_than(@pieces, [], chain.size - 1)
+  }
   claim if @verdict is :impossible {
     every chain: List<Segment> {
       if is_made_of(@pieces, chain) { not is_solution(chain) }

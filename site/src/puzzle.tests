@@ -1,4 +1,4 @@
-import ./helpers { set_of }
+import ./helpers { chain_of, set_of }
 
 test "each supplied solution is as short as the search's" {
   garment = each(Garment.all)
@@ -26,4 +26,21 @@ test "every supplied puzzle opens, under its own name and with a set of its own"
   puzzle = garment.puzzle()
   expect puzzle.title() == garment.title and notation.write_set(puzzle.segments) == garment.set
   expect Garment.all.count(other => other.set == garment.set) == 1
+}
+
+// A separate program counted the tails that come before each solution: 19,980 and 20,156.
+test "a homemade set is searched for 20,000 tails, and no further" {
+  set_time_limit(120s)
+  expect Puzzle.homemade(set_of("drd-srrs.rsr-d.ssdd-dsr.r-rdr")).solution()?.size == 34
+
+  too_far = "d-rssr.r-ddss.s-drr.rssd-d"
+  expect closes(chain_of(too_far, "dCCBAccACCaCCaAccAccaCCabccD"))
+  expect Puzzle.homemade(set_of(too_far)).verdict == :undecided
+}
+
+// The search passes over longer tails, so this is what makes its answers above the very shortest.
+test "no chain that's shorter than a supplied solution can close after a tail of over 64 teeth" {
+  garment = each(Garment.all)
+  gains = garment.puzzle().segments.map(segment => (segment.left.size - segment.right.size).abs())
+  expect (gains.max() else 0) * (garment.solution.size / 2) <= 64
 }

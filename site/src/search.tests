@@ -68,3 +68,16 @@ test "every small set gets the answer that trying all its chains gives" {
     }
   }
 }
+
+test "a search tries exactly as many tails as its budget" {
+  expect search_set("r-rd", budget: 1) == :undecided
+  expect search_set("r-rd", budget: 2) is :closable(_)
+}
+
+// Each A puts the right tape one tooth further ahead, and each turned one makes up for it.
+test "a tail may have 64 teeth, but not 65" {
+  pieces = both_ways(set_of("r-rr"))
+  expect search(pieces, chain_of("r-rr", "A".repeat(64)), 100)
+    == :closable(chain_of("r-rr", "a".repeat(64)))
+  expect search(pieces, chain_of("r-rr", "A".repeat(65)), 100) == :undecided
+}

@@ -7,7 +7,7 @@ const longest_tail = 64
 
 // The teeth above the slider.
 pub data Tail { left: List<Tooth> = [], right: List<Tooth> = [] }
-  where left.size + right.size <= longest_tail
+  where left.size + right.size <= longest_tail and (left.is_empty() or right.is_empty())
 
 pub type Outcome = jammed | level | uneven(Tail) | too_long
 
@@ -53,8 +53,8 @@ pub proof fn one_piece_at_a_time(tail: Tail, more: [Segment]) {
   prove tail.right + right_teeth(more) == right + right_teeth(more[1..])
 }
 
-// Whether adding the piece either jams or leaves one of `tails`.
-pub spec fn stays_in(tails: Set<Tail>, tail: Tail, piece: Segment) -> Bool {
+// Whether adding the piece either jams or leaves one of the keys of `tails`.
+pub spec fn stays_in(tails: Map<Tail, Size>, tail: Tail, piece: Segment) -> Bool {
   match tail.after(piece) {
     :jammed => true
     :uneven(next) => tails.has(next)
@@ -64,12 +64,12 @@ pub spec fn stays_in(tails: Set<Tail>, tail: Tail, piece: Segment) -> Bool {
 
 // If no piece leads out of a set of tails, a chain that gets into it can never close.
 pub proof fn nothing_leaves_a_trap(
-  trap: Set<Tail>,
+  trap: Map<Tail, Size>,
   pieces: [Segment],
   tail: Tail,
   more: [Segment],
 ) {
-  require every inside in trap {
+  require every inside, _ in trap {
     every piece in pieces { stays_in(trap, inside, piece) }
   }
 
