@@ -1,5 +1,6 @@
 // Finds a way to close the zipper that keeps as much as it can of the player's own chain.
 import ./puzzle { Puzzle }
+import ./reach { runs_out }
 import ./search { search }
 import ./segment { Segment }
 import ./tail { is_made_of }
@@ -24,6 +25,13 @@ spec fn leads_home(puzzle: Puzzle, chain: [Segment], route: Route) -> Bool {
     and is_made_of(puzzle.pieces, route.more)
 }
 
+// Whether the chain can never close, or a search of 3,000 tails can't tell.
+spec fn is_beyond_help(puzzle: Puzzle, chain: [Segment]) -> Bool {
+  runs_out(puzzle.pieces, chain, 3000) or every more: List<Segment> {
+    if is_made_of(puzzle.pieces, more) { not is_solution(chain + more) }
+  }
+}
+
 pub fn hint(puzzle: Puzzle, chain: [Segment]) -> Hint {
   claim if result is :go_on(more) {
     is_solution(chain + more) and is_made_of(puzzle.pieces, more)
@@ -38,6 +46,13 @@ pub fn hint(puzzle: Puzzle, chain: [Segment]) -> Hint {
     every more: List<Segment> {
       if is_made_of(puzzle.pieces, more) { not is_solution(chain + more) }
     }
+  }
+
+  // A hint doesn't give up early, or take back a segment that it could have found a way on from.
+  claim if result is :go_back(_, false) { runs_out(puzzle.pieces, chain, 3000) }
+  claim if result is :go_back(keep, _) { is_beyond_help(puzzle, chain[..keep + 1]) }
+  claim if result is :undecided {
+    puzzle.verdict is :undecided and is_beyond_help(puzzle, chain)
   }
 
   claim (result is :impossible) == (puzzle.verdict is :impossible)
@@ -68,11 +83,14 @@ fn rejoin(chain: [Segment], solution: [Segment]) -> Route {
 // part in a few searches, however long the chain is.
 fn keep_more(puzzle: Puzzle, chain: [Segment], take known: Route) -> Route {
   proved require known.keep < chain.size and leads_home(puzzle, chain, known)
+  proved require is_beyond_help(puzzle, chain)
   claim result.keep < chain.size and leads_home(puzzle, chain, result)
+  claim is_beyond_help(puzzle, chain[..result.keep + 1])
 
   var best = known, too_many = chain.size
   while too_many - best.keep > 1 {
     invariant best.keep < too_many <= chain.size and leads_home(puzzle, chain, best)
+    invariant is_beyond_help(puzzle, chain[..too_many])
 
     keep = (best.keep + too_many) / 2
     match search(puzzle.pieces, chain[..keep], hint_budget) {

@@ -1,6 +1,6 @@
 import ./helpers { chain_of, set_of }
 import ./puzzle { Garment }
-import ./zipper { closes }
+import ./zipper { Zipper, closes }
 
 fn hint_for(garment: Garment, chain: Str) -> Hint {
   hint(garment.puzzle(), chain_of(garment.set, chain))
@@ -34,4 +34,34 @@ test "following hints closes every supplied puzzle, after any start" {
   }
 
   expect closes(chain)
+}
+
+type Picks = List<u8> where it.size <= 12
+
+// Each pick is one of the pieces that fit, where there are any, since a random chain jams at once.
+fn wander(puzzle: Puzzle, picks: Picks) -> List<Segment> {
+  var chain = List<Segment>()
+  for pick in picks {
+    fitting = puzzle.pieces.filter(piece => Zipper(chain).fits(piece))
+    choices = if fitting.is_empty() { puzzle.pieces } else { fitting }
+    chain.push(choices[pick % choices.size])
+  }
+
+  chain
+}
+
+test "hints go back at most once, and then each is nearer the end" (
+  garment: Garment,
+  picks: Picks,
+) {
+  set_time_limit(120s)
+  puzzle = garment.puzzle()
+  var chain = wander(puzzle, picks), steps_left = Int.max_value()
+  if hint(puzzle, chain) is :go_back(keep, _) { chain.truncate(keep) }
+  while not closes(chain) {
+    :go_on(more) = hint(puzzle, chain) else panic("the hint didn't go on")
+    expect more.size < steps_left
+    steps_left = more.size
+    chain.push(more[0])
+  }
 }

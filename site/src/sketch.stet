@@ -1,5 +1,6 @@
 // A homemade set while it's being designed.
 import random
+import ./reach { needs_more_than }
 import ./search
 import ./segment { Label, Run, Segment, Side, Tooth, both_ways, is_set }
 import ./tail { is_made_of }
@@ -51,10 +52,11 @@ pub fn to_segments(sketches: [Sketch]) -> List<Segment>? {
 const shortest_invention = 8
 const invention_budget = 300
 
-// Whether the chain closes the set, and is worth looking for.
+// Whether the chain is a shortest way to close the set, and is worth looking for.
 spec fn is_good_solution(segments: [Segment], chain: [Segment]) -> Bool {
   is_solution(chain)
     and is_made_of(both_ways(segments), chain)
+    and needs_more_than(both_ways(segments), [], chain.size - 1)
     and chain.size >= 8
     and every segment in segments { chain.has(segment) or chain.has(segment.turned()) }
 }
