@@ -1,10 +1,12 @@
 // Reads the page's drawings back from where their shapes are on the screen.
 import test_tabs { BrowserTab, css }
 
+const shapes = [("r", "circle"), ("d", "path:not(.glint)"), ("s", "rect")]
+
 // The shapes inside `selector`, by their first letters, from the bottom up.
 pub fn drawn_teeth(tab: BrowserTab, selector: Str) -> Text {
   var found = List<(Int, Text)>()
-  for (code, shape) in [("r", "circle"), ("d", "path:not(.glint)"), ("s", "rect")] {
+  for (code, shape) in shapes {
     target = css("{selector} .head > {shape}")
     if tab.count(target) == 0 { continue }
     for box in tab.bounding_boxes(target) {
@@ -13,6 +15,35 @@ pub fn drawn_teeth(tab: BrowserTab, selector: Str) -> Text {
   }
 
   found.sorted().reversed().map(((_, code)) => code).join("")
+}
+
+// A tooth or an outline on the stage. Its side and its row come from where it's drawn.
+pub data Mark { side: Text, row: Int, shape: Text }
+
+// Reads the children of `parent` that have this class. It needs no layout, so it's much quicker
+// than `drawn_teeth`.
+pub fn marks(tab: BrowserTab, parent: Str, class: Str) -> List<Mark> {
+  List.filled_by(tab.count(css("{parent} > {class}")), at => {
+    selector = "{parent} > :nth-child({at + 1} of {class})"
+    (x, row) = place(tab, selector)
+    Mark { side: if x < 0.0 { "left" } else { "right" }, row, shape: shape_in(tab, selector) }
+  })
+}
+
+pub fn shape_in(tab: BrowserTab, selector: Str) -> Text {
+  for (code, shape) in shapes {
+    if tab.count(css("{selector} .head > {shape}")) == 1 { return code }
+  }
+
+  panic("{selector} has no tooth")
+}
+
+// How far to the right of the middle something is drawn, and in which row.
+pub fn place(tab: BrowserTab, selector: Str) -> (F64, Int) {
+  transform = tab.attribute(css(selector), "transform") else panic("{selector} has no place")
+  numbers = transform.replace("translate(", "").replace(")", "").split(' ').list()
+  [x, y] = numbers.filter_map(number => number.to_float()) else panic("{transform}")
+  (x, (y / -38.0).floor().to_int_clamped(-100_000, 100_000))
 }
 
 // How many rows up the slider is drawn.
