@@ -53,3 +53,56 @@ pub fn letters_of(set: Str) -> List<Text> {
 }
 
 expect Tapes("srd-s.r-rdr", "Aab") == Tapes { left: "srdsrdr", right: "sdrsr" }
+
+// A game, whose chains are texts. `earlier` and `later` are what Undo and Redo bring back.
+pub data Game {
+  set: Text,
+  chain: Text = "",
+  selected: Int? = none,
+  best: Int? = none,
+  earlier: List<Text> = [],
+  later: List<Text> = [],
+}
+
+pub fn Game.tapes(self) -> Tapes { Tapes(@set, @chain) }
+
+pub fn Game.would_jam(self, letter: Str) -> Bool { Tapes(@set, @chain + letter).is_jammed() }
+
+pub fn Game.change_to(edit self, take chain: Text) {
+  @earlier.push(@chain)
+  @later.clear()
+  @chain = chain
+  @selected = none
+  if @tapes().is_closed() { @best = min(@chain.size, @best else @chain.size) }
+}
+
+pub fn Game.turn(edit self) {
+  selected = copy @selected
+  at = selected else (@chain.size - 1)
+  @change_to("{@chain[..at]}{Char(@chain[at] ^ 32)}{@chain[at + 1..]}")
+  @selected = selected
+}
+
+pub fn Game.remove(edit self) {
+  at = @selected else (@chain.size - 1)
+  @change_to(@chain[..at] + @chain[at + 1..])
+}
+
+pub fn Game.unjam(edit self) {
+  var count = @chain.size
+  while Tapes(@set, @chain[..count]).is_jammed() { count -= 1 }
+
+  @change_to(@chain[..count])
+}
+
+pub fn Game.undo(edit self) {
+  chain = @earlier.pop() else return
+  @later.push(replace(edit @chain, chain))
+  @selected = none
+}
+
+pub fn Game.redo(edit self) {
+  chain = @later.pop() else return
+  @earlier.push(replace(edit @chain, chain))
+  @selected = none
+}

@@ -1,7 +1,10 @@
 // Plays the page beside the plain model, and reads back all that it says and draws.
+import random
 import test_tabs { BrowserTab, css, open_tab, wait }
-import ./model { Tapes, letters_of, shape_name }
-import ./reading { Mark, add_chain, listed_chain, marks, place, shape_in, slider_height }
+import ./model { Game, Tapes, letters_of, shape_name }
+import ./reading {
+  Mark, add_chain, listed_chain, marks, piece_name, place, shape_in, slider_height,
+}
 
 with test_tabs
 
@@ -114,4 +117,86 @@ test "a tail that's too long for the view is outlined from the slider up, and to
   expect_status(tab, tapes)
   expect_climb(tab, tapes)
   expect_picture(tab, tapes)
+}
+
+// A segment that's picked at random nearly always jams, so `add_fitting` picks among those that
+// don't.
+type Step = add | add_fitting | select | turn | remove | unjam | undo | redo | start_over | reload
+
+const likely_steps: List<Step> = Step.all + List.filled(5, Step.add_fitting) + [:select, :undo]
+
+// Presses a button, which has to be disabled just when it has nothing to do.
+fn press(tab: BrowserTab, button: Str, can_act: Bool) -> Bool {
+  expect tab.is_enabled(button) == can_act
+  if can_act { tab.click(button) }
+  can_act
+}
+
+fn take_step(tab: BrowserTab, edit game: Game, edit rng: random.Rng) {
+  has_chain = game.chain != ""
+  step = likely_steps[rng.below(likely_steps.size)]
+  match step {
+    :add | :add_fitting => {
+      letters = letters_of(game.set).filter(letter => step == :add or not game.would_jam(letter))
+      if letters.is_empty() { return }
+      letter = letters[rng.below(letters.size)]
+      if press(tab, "Add {piece_name(letter)}", not game.tapes().is_closed()) {
+        game.change_to(game.chain + letter)
+      }
+    }
+    :select => if has_chain {
+      at = rng.below(game.chain.size)
+
+      // A click might begin a drag, which would move the test to Chromium.
+      tab.press_in("Segment {at + 1}: {piece_name(game.chain[at..at + 1])}", "enter")
+      game.selected = if game.selected == at { none } else { at }
+    }
+    :turn => if press(tab, "Turn", has_chain) { game.turn() }
+    :remove => if press(tab, "Remove", has_chain) { game.remove() }
+    :unjam => if game.tapes().is_jammed() {
+      tab.click("Unjam")
+      game.unjam()
+    }
+    :undo => if press(tab, "Undo", not game.earlier.is_empty()) { game.undo() }
+    :redo => if press(tab, "Redo", not game.later.is_empty()) { game.redo() }
+    :start_over => if press(tab, "Start over", has_chain) { game.change_to("") }
+    :reload => {
+      tab.reload()
+      game = Game { set: game.set, chain: game.chain, best: game.best }
+    }
+  }
+}
+
+fn expect_game(tab: BrowserTab, game: Game) {
+  expect listed_chain(tab) == game.chain
+  expect tab.texts(css(".misfit"))
+    == letters_of(game.set)
+      .filter(letter => game.would_jam(letter))
+      .map(letter => piece_name(letter))
+  expect tab.texts(css(".record"))[0].cut_text("Your best: ").1 == game.best.map(best => "{best}")
+  expect_status(tab, game.tapes())
+  expect_climb(tab, game.tapes())
+
+  // The view leaves the slider to show a selected segment.
+  if game.selected is none { expect_picture(tab, game.tapes()) }
+}
+
+// Chains of the first set often close, and the second has as many segments as a set can.
+const homemade_sets: List<Text> = ["r-rd.d-dd", "d-rrrr.drdr-drr.sd-d.r-drdd.rr-rrrs"]
+
+test "random edits to each puzzle leave the page agreeing with the model" {
+  set_time_limit(120s)
+  sets = Garment.all.map(garment => "{garment.set}") + homemade_sets
+  seed = each(0..sets.size)
+  set = sets[seed]
+  var rng = random.new(seed)
+  garment = Garment.all.first_where(it => it.set == set)
+  tab = open_quietly(garment.map(it => "/?puzzle={it.name}") else "/?set={set}")
+  tab.set_frame_rate(20)
+  tab.click("Dim what would jam")
+  var game = Game { set }
+  for _ in 0..30 {
+    take_step(tab, edit game, edit rng)
+    expect_game(tab, game)
+  }
 }

@@ -64,10 +64,13 @@ pub fn listed_chain(tab: BrowserTab) -> Text {
   chain
 }
 
+// What the page calls a letter of a chain, such as "A turned" for "a".
+pub fn piece_name(code: Str) -> Text {
+  letter = code.upper_ascii()
+  if letter == code { letter } else { "{letter} turned" }
+}
+
 // Clicks the tray's buttons for a chain such as "ABa".
 pub fn add_chain(tab: BrowserTab, chain: Str) {
-  for code in chain.chars {
-    letter = "{code}".upper_ascii()
-    tab.click(if letter == "{code}" { "Add {letter}" } else { "Add {letter} turned" })
-  }
+  for code in chain.chars { tab.click("Add {piece_name("{code}")}") }
 }
