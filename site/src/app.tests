@@ -24,6 +24,7 @@ test "every supplied puzzle can be played to the end" {
   set_time_limit(120s)
   garment = each(Garment.all)
   tab = open_tab("/?puzzle={garment.name}")
+  expect tab.texts(css("h1")) == ["No. {Int(garment) + 1} {garment.title}"]
 
   // Without sound, the test can stay in the simulated browser, which is much quicker.
   tab.click("Turn the sound off")
@@ -79,6 +80,19 @@ test "the list of puzzles shows what has been closed, in any tab" {
     == ["★ Closed with 2", "Takes 3 segments", "✓ Closed with 8", "Takes 6 segments"]
   first.click(css(".swatch.cloth-boot"))
   expect first.texts(css("h1")) == ["No. 4 Boot"] and first.count(css("dialog")) == 0
+}
+
+test "two tabs on one puzzle keep the later chain, and the better best" {
+  first = open_tab("/?puzzle=jeans")
+  first.click("Turn the sound off")
+  second = open_tab("/?puzzle=jeans")
+  add_chain(second, "AbAaAaB")
+  add_chain(first, "AbBa")
+  add_chain(second, "a")
+  expect second.is_visible("It can be done with 4")
+  first.reload()
+  expect listed_chain(first) == "AbAaAaBa"
+  expect first.texts(css(".record")) == ["Shortest known: 4 · Your best: 4"]
 }
 
 test "saved text that doesn't close a puzzle earns nothing" {

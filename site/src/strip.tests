@@ -42,6 +42,13 @@ test "dragging a letter reorders the chain" {
   expect listed_chain(tab) == "ABB"
 }
 
+test "a letter that's dragged forward lands after the ones that it passes" {
+  tab = open_tab("/")
+  add_chain(tab, "BAab")
+  tab.drag("Segment 1: B", "Segment 3: A turned")
+  expect listed_chain(tab) == "AaBb"
+}
+
 test "Undo and Redo go through every change, including Start over" {
   tab = open_tab("/")
   expect tab.is_disabled("Undo")

@@ -32,6 +32,16 @@ test "a search that runs out is undecided wherever it's reported" {
   expect tab.is_visible("Undecided: the search ran out without finding a way to close it.")
 }
 
+// This chain is found at the 19,980th tail.
+test "the workshop and the game both give a set the whole search" {
+  set_time_limit(120s)
+  tab = open_tab("/?workshop=drd-srrs.rsr-d.ssdd-dsr.r-rdr")
+  wait(1s)
+  expect tab.is_visible("The search found a chain of 34 segments. Can you?")
+  tab.click("Play this set")
+  expect tab.texts(css(".record")) == ["Shortest known: 34"]
+}
+
 // The search would have to try 23,125 tails to find this chain.
 test "an undecided set that the player closes is headed by their best" {
   set_time_limit(120s)
