@@ -90,6 +90,8 @@ fn keep_more(puzzle: Puzzle, chain: [Segment], take known: Route) -> Route {
   var best = known, too_many = chain.size
   while too_many - best.keep > 1 {
     invariant best.keep < too_many <= chain.size and leads_home(puzzle, chain, best)
+
+    // The halving closes in on a part that has a way on, next to one that's beyond help.
     invariant is_beyond_help(puzzle, chain[..too_many])
 
     keep = (best.keep + too_many) / 2

@@ -82,15 +82,6 @@ fn read_sketch(text: Str) -> Sketch? {
     if sketch_code(sketch) == text.bytes { result == sketch }
   }
 
-  prove every sketch: Sketch {
-    if sketch_code(sketch) == text.bytes {
-      text.cut('-').0 == sketch.left.map(tooth_code)
-        and text.cut('-').1 == some(sketch.right.map(tooth_code))
-    }
-  } by {
-    cut_join(sketch.left.map(tooth_code), '-', sketch.right.map(tooth_code))
-  }
-
   (left, right) = text.cut('-')
   Sketch { left: try read_run(left), right: try read_run(try right) }
 }

@@ -101,10 +101,6 @@ proof fn no_short_cut(
     prove lead(more[..1]) == more[0].left.size - more[0].right.size
     prove tail.after(more[0]) is not :too_long
     if depths[tail] < frontier and tail.after(more[0]) is :uneven(next) {
-      prove every count in 0..more.size {
-        lead(more[..count + 1]) == lead(more[..1]) + lead(more[1..][..count])
-      }
-
       prove stays_short(next.left.size - next.right.size, more[1..])
       no_short_cut(depths, pieces, frontier, next, more[1..])
     }
@@ -127,7 +123,6 @@ pub proof fn nothing_closes_sooner(
       more.size > frontier
     }
   } by {
-    prove finishes(start, more)
     no_short_cut(depths, pieces, frontier, start, more)
   }
 }
@@ -185,6 +180,7 @@ pub proof fn a_short_solution_stays_short(chain: [Segment]) {
       and lead(chain[..count]).abs() <= 3 * count
       and lead(chain[count..]).abs() <= 3 * (chain.size - count)
   } by {
+    // The lead has to be built up by what's below, and made up for by what's above.
     lead_is_limited(chain[..count])
     lead_is_limited(chain[count..])
   }

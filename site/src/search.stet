@@ -77,12 +77,14 @@ spec fn are_in_order(visits: [Visit], deepest: Int) -> Bool {
   }
 }
 
+// Whether every piece has been tried on each of these visits.
 spec fn are_all_mapped(seen: Map<Tail, Size>, visits: [Visit], pieces: [Segment]) -> Bool {
   every visit in visits {
     every piece in pieces { is_mapped(seen, visit.depth + 1, visit.tail, piece) }
   }
 }
 
+// Whether each tail is one that the chain really can have, after as many pieces as `seen` says.
 spec fn are_all_real(seen: Map<Tail, Size>, pieces: [Segment], chain: [Segment]) -> Bool {
   every known, depth in seen { is_within(pieces, chain, depth, known) }
 }
@@ -94,6 +96,7 @@ spec fn lead_only_to(seen: Map<Tail, Size>, visits: [Visit], pieces: [Segment]) 
 }
 
 // A breadth-first search, in which `visits` is the queue and those before `at` have been tried.
+// Only the claims need `chain`, whose tail is `start`.
 fn explore(pieces: [Segment], chain: [Segment], start: Tail, budget: Size) -> Verdict {
   proved require has_tail(chain, start) and not is_solution(chain)
   claim if result is :closable(more) { needs_more_than(pieces, chain, more.size - 1) }
@@ -122,9 +125,12 @@ fn explore(pieces: [Segment], chain: [Segment], start: Tail, budget: Size) -> Ve
     invariant not has_skipped or can_grow_long(pieces, chain)
 
     depth = visits[at].depth
+
+    // Every shallower tail has been tried, so no chain of `depth` pieces or fewer closes.
     prove is_explored(seen, pieces, depth)
     proof reach.nothing_closes_sooner(seen, pieces, depth, chain, start)
     if at == budget {
+      // The tails that were tried, and this one, are more than the budget.
       spec tails = visits[..at + 1].map(visit => visit.tail)
       prove every later in 0..tails.size {
         every earlier in 0..later { tails[earlier] != tails[later] }
@@ -165,6 +171,7 @@ fn explore(pieces: [Segment], chain: [Segment], start: Tail, budget: Size) -> Ve
     at += 1
   }
 
+  // The queue is empty, so a chain could only close by way of a tail that was passed over.
   prove every count: Size { needs_more_than(pieces, chain, count) } by {
     prove is_explored(seen, pieces, count)
     reach.nothing_closes_sooner(seen, pieces, count, chain, start)
