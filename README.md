@@ -20,27 +20,41 @@ Your chains and best results are kept in the browser. If two tabs play the same 
 ## Where the brief was open
 
 - **End for end** is half a turn on the table, so it swaps the tapes as well as reversing the teeth.
-- **A search runs out** on a homemade set when it has tried 20,000 tails, or when it finds nothing after passing over a tail of more than 64 teeth. Both are reported as undecided. If it has tried every tail that the set can ever have, it says that the set can never close.
+- **A search runs out** on a homemade set when it has tried 20,000 tails, or when it finds nothing after passing over a tail of more than 64 teeth. Both are reported as undecided. If it has tried every tail that the set can ever have, it says that the set can never close. A hint searches in the same way from your chain, for 3,000 tails.
 
 ## The rules, and how they're kept
 
 These are proved, for every chain and set:
 
-- The zipper closes exactly when its two complete lists of teeth are identical and not empty.
-- The slider joins every pair of teeth up to the first mismatch or the end of a tape, and no more.
-- The tail is exactly what the shorter side lacks, and nothing that's added after a jam can close the zipper.
-- Turning a segment swaps and reverses its tapes, and turning it twice changes nothing.
-- A chain that a search finds does close, and uses only the set's segments. A search says "can never close" only if no chain of any length does. So one that runs out with neither answer can only say "undecided".
-- A segment that a hint suggests begins a way to close the zipper, and there's a way on from wherever a hint says to go back to. A supplied puzzle always has a hint.
+- **Closing.** The zipper closes exactly when its two complete lists of teeth are identical and not empty.
+- **The slider** joins every pair of teeth up to the first mismatch or the end of a tape, and no more.
+- **The tail** is exactly what the shorter side lacks, and nothing that's added after a jam can close the zipper.
+- **Turning** a segment swaps and reverses its tapes, and turning it twice changes nothing.
+- **Editing.** A chain holds only its puzzle's segments. Adding, turning, removing, moving and cutting back each do just that, and leave the other segments as they were. Unjam keeps the longest start of the chain that isn't jammed.
+- **A search's answers.** A chain that it finds does close, and uses only the set's segments. No shorter one closes, unless its tail passes 64 teeth, which takes at least 44 segments. It says "can never close" only if no chain of any length does.
+- **"Undecided."** A homemade set is left undecided only if more than 20,000 tails come before any solution whose tail stays within 64 teeth, or if it has no such solution and its tail can pass 64.
+- **Hints.** A segment that a hint suggests begins a way to close the zipper, and there's a way on from wherever a hint says to go back to. With one more segment kept, the chain either can't close or makes the hint's search run out. A supplied puzzle always has a hint.
+- **Supplied puzzles.** Opening one gives a puzzle with its name, its set and its known solution.
+- **Surprise me** gives three segments that close. They have a solution that uses all three, is at least eight long, and is a shortest one in the search's sense.
+- **Bests.** Whatever text was saved, a best is the length of a chain that closes that puzzle. Recording a chain keeps it as the draft, makes it the best just when it closes and is shorter than any best so far, and leaves other puzzles alone. So no best gets worse.
+- **Notation.** A set or a chain that's written for a link or for saving reads back the same.
+- **Words.** The heading, a hint and the workshop's title are worded as "can never close" or "Undecided" only when that's the answer they were given, and the status line as "Zipped!" just when the zipper is closed.
 
-Every supplied puzzle has a known solution. That's checked by the closing rule each time that the puzzle is opened, and the tests play all twelve to the end.
+The proofs stop at the plain functions. They don't say that a button calls the right one, that a view shows its answer, or that the browser keeps what's saved. Nor do they cover a call that panics or never ends.
+
+These are checked as the page runs, and panic if they fail:
+
+- Each time that a supplied puzzle is opened, its solution is put to the closing rule. That's why it's known to be one.
+- A segment that's added, or a chain that's recorded, has to be the puzzle's own, and an edit has to name a place in the chain.
+- A homemade set has to have one to five segments, lettered in order.
 
 These are only tested:
 
-- That the search finds a solution when there's one within its budget, and that it finds a shortest one. It's compared with trying every short chain of several hundred small sets.
+- That all twelve puzzles open and can be played to the end, and that their solutions are the shortest.
+- That a search goes no further than its limits, and that Surprise me comes to an end.
 - That following hints one after another reaches the end.
-- Editing a chain, Unjam, undo, saving, links and the workshop's controls.
-- What the page draws and says, including that the moving slider is never drawn past a mismatch.
+- What the page draws and says. The status line, the teeth, the outlines, the jam's mark and the slider's height are compared with a plain model at each step of all twelve solutions, and after each of 30 random moves on each of 14 sets. The slider is watched as it climbs, to see that it's never drawn past a mismatch.
+- That the buttons make the right edits, and selecting, undo, redo and reloading, by those same random moves. Keys, dragging, two tabs, addresses and the workshop's controls have only fixed examples.
 
 The sounds aren't tested, beyond the switch that turns them off.
 
@@ -49,11 +63,12 @@ The sounds aren't tested, beyond the switch that turns them off.
 
 ## The code
 
-It's all in site/src, with each file's tests and styles beside it.
+It's all in site/src, with each file's tests and styles beside it. model.tests has the plain model that play.tests compares the page with.
 
 | | Files |
 |-|-|
 | The rules | segment, zipper, tail, search, hint, puzzle |
+| What the search's limits mean, for its claims | reach |
 | Other plain code | board, sketch, notation, progress, screen, geometry, camera, words, commands |
 | State | game, motion, saved, sound |
 | Views | app, frame, play, stage, tape, teeth, tray, status, aids, strip, shelf, help, workshop, bench |
