@@ -15,6 +15,12 @@ test "a hint takes back no more than it has to" {
   expect hint_for(:purse, "a") == :go_back(0, true)
 }
 
+// The search runs out from the middle of this chain, though not from either end.
+test "a slip at the end of a long way round costs only that segment" {
+  expect closes(chain_of(Garment.cushion.set, "BcBCBcbcACACaaaABAabaAAAcacaCBCbcbCb"))
+  expect hint_for(:cushion, "BcBCBcbcACACaaaABAabaAAAcacaCBCbcbCa") == :go_back(35, true)
+}
+
 test "a homemade set with no known solution gets no false hope" {
   expect hint(Puzzle.homemade(set_of("r-dd")), []) == :impossible
   expect hint(Puzzle.homemade(set_of("rd-rdrd")), []) == :undecided
