@@ -50,7 +50,10 @@ pub fn hint(puzzle: Puzzle, chain: [Segment]) -> Hint {
 
   // A hint doesn't give up early, or take back a segment that it could have found a way on from.
   claim if result is :go_back(_, false) { runs_out(puzzle.pieces, chain, 3000) }
-  claim if result is :go_back(keep, _) { is_beyond_help(puzzle, chain[..keep + 1]) }
+  claim if result is :go_back(keep, _) {
+    every count in keep + 1..=chain.size { is_beyond_help(puzzle, chain[..count]) }
+  }
+
   claim if result is :undecided {
     puzzle.verdict is :undecided and is_beyond_help(puzzle, chain)
   }
