@@ -82,27 +82,19 @@ fn rejoin(chain: [Segment], solution: [Segment]) -> Route {
   Route { keep: shared, more: solution[shared..] }
 }
 
-// If a chain can be closed, so can any part that it begins with. So halving finds the longest such
-// part in a few searches, however long the chain is.
+// Takes back one segment at a time. Halving would be quicker, but a search may run out from the
+// middle of a chain, and still find a way on from nearer its end.
 fn keep_more(puzzle: Puzzle, chain: [Segment], take known: Route) -> Route {
   proved require known.keep < chain.size and leads_home(puzzle, chain, known)
   proved require is_beyond_help(puzzle, chain)
   claim result.keep < chain.size and leads_home(puzzle, chain, result)
-  claim is_beyond_help(puzzle, chain[..result.keep + 1])
+  claim every count in result.keep + 1..=chain.size { is_beyond_help(puzzle, chain[..count]) }
 
-  var best = known, too_many = chain.size
-  while too_many - best.keep > 1 {
-    invariant best.keep < too_many <= chain.size and leads_home(puzzle, chain, best)
-
-    // The halving closes in on a part that has a way on, next to one that's beyond help.
-    invariant is_beyond_help(puzzle, chain[..too_many])
-
-    keep = (best.keep + too_many) / 2
-    match search(puzzle.pieces, chain[..keep], hint_budget) {
-      :closable(more) => best = Route { keep, more }
-      else => too_many = keep
+  for keep in reverse known.keep + 1..chain.size {
+    if search(puzzle.pieces, chain[..keep], hint_budget) is :closable(more) {
+      return Route { keep, more }
     }
   }
 
-  best
+  known
 }
