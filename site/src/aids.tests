@@ -58,3 +58,11 @@ test "a hint whose search runs out doesn't call the chain a dead end" {
   tab.click("Hint")
   expect tab.is_visible("The search ran out from here. There's a way on if you take back 1.")
 }
+
+test "on an undecided set, a hint says that a jammed chain can never close" {
+  tab = open_tab("/?set=rd-rdrd")
+  add_chain(tab, "AaA")
+  tab.click("Hint")
+  expect tab.is_visible("Jammed at tooth 3")
+  expect tab.texts(css(".tip")) == ["This chain can never close. Whether another can is undecided."]
+}

@@ -26,6 +26,16 @@ test "a homemade set with no known solution gets no false hope" {
   expect hint(Puzzle.homemade(set_of("rd-rdrd")), []) == :undecided
 }
 
+// This set is undecided, since a search would have to try 23,125 tails to find a solution.
+const far_set = "s-rsrd.d-rr.r-drsr.r-drs"
+
+test "on an undecided set, a hint finds the way on from just before a slip" {
+  set_time_limit(120s)
+  puzzle = Puzzle.homemade(set_of(far_set))
+  expect puzzle.verdict == :undecided and closes(chain_of(far_set, "cacbCAcBaAbCacBCAC"))
+  expect hint(puzzle, chain_of(far_set, "cacbCAcBaAbCacBCAA")) == :go_back(17, true)
+}
+
 test "following hints closes every supplied puzzle, after any start" {
   set_time_limit(120s)
   puzzle = each(Garment.all).puzzle()
