@@ -4,7 +4,7 @@ import ./reach { runs_out }
 import ./search { search }
 import ./segment { Segment }
 import ./tail { is_made_of }
-import ./zipper { is_solution }
+import ./zipper { has_mismatch, is_solution }
 
 const hint_budget = 3000
 
@@ -54,9 +54,14 @@ pub fn hint(puzzle: Puzzle, chain: [Segment]) -> Hint {
     every count in keep + 1..=chain.size { is_beyond_help(puzzle, chain[..count]) }
   }
 
+  claim if result is :undecided { runs_out(puzzle.pieces, chain, 3000) }
   claim if result is :undecided {
-    puzzle.verdict is :undecided and is_beyond_help(puzzle, chain)
+    puzzle.verdict is :undecided
+      and every count in 0..=chain.size { is_beyond_help(puzzle, chain[..count]) }
   }
+
+  // A player is never left to hope that a jammed chain will close.
+  claim if has_mismatch(chain) { result is not :undecided | :go_on(_) | :go_back(_, false) }
 
   claim (result is :impossible) == (puzzle.verdict is :impossible)
   claim if puzzle.garment is not none { result is :go_on(_) | :go_back(_, _) }
