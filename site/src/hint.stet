@@ -16,6 +16,8 @@ pub type Hint =
   | go_on(more: List<Segment>)
   // `is_dead_end` is false if the search only ran out, so the whole chain might still close.
   | go_back(keep: Size, is_dead_end: Bool)
+  // The chain can never close, and the search ran out before it found one that can.
+  | dead_end
   | impossible
   | undecided
 
@@ -42,7 +44,7 @@ pub fn hint(puzzle: Puzzle, chain: [Segment]) -> Hint {
       and any route: Route { route.keep == keep and leads_home(puzzle, chain, route) }
   }
 
-  claim if result is :go_back(_, true) {
+  claim if result is :go_back(_, true) | :dead_end {
     every more: List<Segment> {
       if is_made_of(puzzle.pieces, more) { not is_solution(chain + more) }
     }
@@ -55,7 +57,7 @@ pub fn hint(puzzle: Puzzle, chain: [Segment]) -> Hint {
   }
 
   claim if result is :undecided { runs_out(puzzle.pieces, chain, 3000) }
-  claim if result is :undecided {
+  claim if result is :undecided | :dead_end {
     puzzle.verdict is :undecided
       and every count in 0..=chain.size { is_beyond_help(puzzle, chain[..count]) }
   }
@@ -71,8 +73,12 @@ pub fn hint(puzzle: Puzzle, chain: [Segment]) -> Hint {
   if known is some(route) and route.keep == chain.size { return :go_on(route.more) }
   verdict = search(puzzle.pieces, chain, hint_budget)
   if verdict is :closable(more) { return :go_on(more) }
-  route = keep_more(puzzle, chain, known else return :undecided)
-  :go_back(route.keep, verdict is :impossible)
+  is_dead_end = verdict is :impossible
+  fewest = known.map(route => route.keep + 1) else 0
+  match way_back(puzzle, chain, fewest) else known {
+    some(route) => :go_back(route.keep, is_dead_end)
+    none => if is_dead_end { :dead_end } else { :undecided }
+  }
 }
 
 // The route that goes back to where the chain left a known solution.
@@ -87,19 +93,22 @@ fn rejoin(chain: [Segment], solution: [Segment]) -> Route {
   Route { keep: shared, more: solution[shared..] }
 }
 
-// Takes back one segment at a time. Halving would be quicker, but a search may run out from the
-// middle of a chain, and still find a way on from nearer its end.
-fn keep_more(puzzle: Puzzle, chain: [Segment], take known: Route) -> Route {
-  proved require known.keep < chain.size and leads_home(puzzle, chain, known)
-  proved require is_beyond_help(puzzle, chain)
-  claim result.keep < chain.size and leads_home(puzzle, chain, result)
-  claim every count in result.keep + 1..=chain.size { is_beyond_help(puzzle, chain[..count]) }
+// Takes back one segment at a time, keeping at least `fewest`. Halving would be quicker, but a
+// search may run out from the middle of a chain, and still find a way on from nearer its end.
+fn way_back(puzzle: Puzzle, chain: [Segment], fewest: Size) -> Route? {
+  claim if result is some(route) {
+    fewest <= route.keep < chain.size and leads_home(puzzle, chain, route)
+  }
 
-  for keep in reverse known.keep + 1..chain.size {
+  claim every count in fewest..chain.size {
+    is_beyond_help(puzzle, chain[..count]) or (result is some(route) and count <= route.keep)
+  }
+
+  for keep in reverse fewest..chain.size {
     if search(puzzle.pieces, chain[..keep], hint_budget) is :closable(more) {
       return Route { keep, more }
     }
   }
 
-  known
+  none
 }

@@ -6,7 +6,7 @@ import ./reach {
 }
 import ./segment { Segment }
 import ./tail { Tail, compare, finishes, is_made_of, stays_in }
-import ./zipper { Zipper, is_solution }
+import ./zipper { Zipper, has_mismatch, is_solution }
 
 pub type Verdict =
   // These pieces, added to the chain, close it.
@@ -24,6 +24,8 @@ pub fn search(pieces: [Segment], chain: [Segment], budget: Size) -> Verdict {
       if is_made_of(pieces, more) { not is_solution(chain + more) }
     }
   }
+
+  claim if has_mismatch(chain) { result is :impossible }
 
   // The chain that's found is a shortest one, and the search never gives up early.
   claim if result is :closable(more) { needs_more_than(pieces, chain, more.size - 1) }

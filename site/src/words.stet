@@ -41,7 +41,7 @@ pub fn record(verdict: Verdict, best: Size?) -> Text {
 
 pub fn hint_text(hint: Hint, chain_length: Int) -> Text {
   claim (result == "No chain of these segments can close.") == (hint is :impossible)
-  claim result.starts_with("This chain can never close.") == (hint is :go_back(_, true))
+  claim result.starts_with("This chain can never close.") == (hint is :go_back(_, true) | :dead_end)
   claim result.starts_with("Undecided") == (hint is :undecided)
 
   match hint {
@@ -50,6 +50,7 @@ pub fn hint_text(hint: Hint, chain_length: Int) -> Text {
     :go_on(more) => "Try {piece_name(more[0])}. It can close in {more.size} more."
     :go_back(keep, true) => "This chain can never close. {way_on(chain_length - keep)}"
     :go_back(keep, false) => "The search ran out from here. {way_on(chain_length - keep)}"
+    :dead_end => "This chain can never close. Whether another can is undecided."
     :impossible => "No chain of these segments can close."
     :undecided => "Undecided: the search ran out without finding a way to close it."
   }
