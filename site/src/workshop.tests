@@ -56,6 +56,36 @@ test "an undecided set that the player closes is headed by their best" {
   expect tab.texts(css(".record")) == ["Your best: 18"]
 }
 
+fn open_with_a_best(address: Str) -> BrowserTab {
+  tab = open_tab(address)
+  tab.click("Turn the sound off")
+  tab.store(
+    :local,
+    "zipper.progress",
+    `{"attempts":{"s-rsrd.d-rr.r-drsr.r-drs":{"best":"cacbCAcBaAbCacBCAC"}}}`,
+  )
+  tab
+}
+
+test "hints follow the player's own best, on a set that the search left undecided" {
+  set_time_limit(120s)
+  tab = open_with_a_best("/?set=s-rsrd.d-rr.r-drsr.r-drs")
+  tab.click("Hint")
+  expect tab.texts(css(".tip")) == ["Try C turned. It can close in 18 more."]
+  tab.click("Add it")
+  for _ in 0..2 * 17 { tab.press("h") }
+  expect listed_chain(tab) == "cacbCAcBaAbCacBCAC" and tab.is_visible("Zipped!")
+}
+
+test "the workshop doesn't doubt a set that the player has closed" {
+  set_time_limit(120s)
+  tab = open_with_a_best("/?workshop=s-rsrd.d-rr.r-drsr.r-drs")
+  wait(1s)
+  expect verdict(tab) == "Undecided"
+  expect tab.texts(css(".findings p"))
+    == ["The search ran out, but you've closed this set yourself, with 18 segments."]
+}
+
 test "a segment with even sides can't be played or shared" {
   tab = open_tab("/?workshop=r-rd")
   tab.click("Lengthen A's left tape")
