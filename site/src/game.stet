@@ -81,7 +81,7 @@ pub helper game(puzzle: Puzzle) {
     } else if @tip is some(:go_back(count, _)) {
       keep(count)
     } else if not @is_closed {
-      @tip = hint.hint(puzzle, @chain)
+      @tip = hint.hint(puzzle, saved.progress, @chain)
     }
   }
 

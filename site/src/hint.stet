@@ -1,4 +1,5 @@
 // Finds a way to close the zipper that keeps as much as it can of the player's own chain.
+import ./progress { Progress }
 import ./puzzle { Puzzle }
 import ./reach { runs_out }
 import ./search { search }
@@ -34,7 +35,7 @@ spec fn is_beyond_help(puzzle: Puzzle, chain: [Segment]) -> Bool {
   }
 }
 
-pub fn hint(puzzle: Puzzle, chain: [Segment]) -> Hint {
+pub fn hint(puzzle: Puzzle, progress: Progress, chain: [Segment]) -> Hint {
   claim if result is :go_on(more) {
     is_solution(chain + more) and is_made_of(puzzle.pieces, more)
   }
@@ -66,7 +67,11 @@ pub fn hint(puzzle: Puzzle, chain: [Segment]) -> Hint {
   claim if has_mismatch(chain) { result is not :undecided | :go_on(_) | :go_back(_, false) }
 
   claim (result is :impossible) == (puzzle.verdict is :impossible)
-  claim if puzzle.garment is not none { result is :go_on(_) | :go_back(_, _) }
+
+  // There's always a hint if anyone has closed the set, whether that's the page or the player.
+  claim if puzzle.garment is not none or progress.best(puzzle) is not none {
+    result is :go_on(_) | :go_back(_, _)
+  }
 
   if puzzle.verdict is :impossible { return :impossible }
   known = puzzle.solution().map(solution => rejoin(chain, solution))

@@ -2,8 +2,10 @@ import ./helpers { chain_of, set_of }
 import ./puzzle { Garment }
 import ./zipper { Zipper, closes }
 
+const newcomer = Progress {}
+
 fn hint_for(garment: Garment, chain: Str) -> Hint {
-  hint(garment.puzzle(), chain_of(garment.set, chain))
+  hint(garment.puzzle(), newcomer, chain_of(garment.set, chain))
 }
 
 test "a hint goes on from a chain that isn't the known one" {
@@ -22,8 +24,8 @@ test "a slip at the end of a long way round costs only that segment" {
 }
 
 test "a homemade set with no known solution gets no false hope" {
-  expect hint(Puzzle.homemade(set_of("r-dd")), []) == :impossible
-  expect hint(Puzzle.homemade(set_of("rd-rdrd")), []) == :undecided
+  expect hint(Puzzle.homemade(set_of("r-dd")), newcomer, []) == :impossible
+  expect hint(Puzzle.homemade(set_of("rd-rdrd")), newcomer, []) == :undecided
 }
 
 // This set is undecided, since a search would have to try 23,125 tails to find a solution.
@@ -33,7 +35,7 @@ test "on an undecided set, a hint finds the way on from just before a slip" {
   set_time_limit(120s)
   puzzle = Puzzle.homemade(set_of(far_set))
   expect puzzle.verdict == :undecided and closes(chain_of(far_set, "cacbCAcBaAbCacBCAC"))
-  expect hint(puzzle, chain_of(far_set, "cacbCAcBaAbCacBCAA")) == :go_back(17, true)
+  expect hint(puzzle, newcomer, chain_of(far_set, "cacbCAcBaAbCacBCAA")) == :go_back(17, true)
 }
 
 test "following hints closes every supplied puzzle, after any start" {
@@ -42,7 +44,7 @@ test "following hints closes every supplied puzzle, after any start" {
   first = each(puzzle.pieces)
   var chain: List<Segment> = [first, puzzle.pieces[0], first]
   for _ in 0..100 {
-    match hint(puzzle, chain) {
+    match hint(puzzle, newcomer, chain) {
       :go_on(more) => chain.push(more.first() else break)
       :go_back(keep, _) => chain.truncate(keep)
       else => panic("there was no hint")
@@ -73,9 +75,9 @@ test "hints go back at most once, and then each is nearer the end" (
   set_time_limit(120s)
   puzzle = garment.puzzle()
   var chain = wander(puzzle, picks), steps_left = Int.max_value()
-  if hint(puzzle, chain) is :go_back(keep, _) { chain.truncate(keep) }
+  if hint(puzzle, newcomer, chain) is :go_back(keep, _) { chain.truncate(keep) }
   while not closes(chain) {
-    :go_on(more) = hint(puzzle, chain) else panic("the hint didn't go on")
+    :go_on(more) = hint(puzzle, newcomer, chain) else panic("the hint didn't go on")
     expect more.size < steps_left
     steps_left = more.size
     chain.push(more[0])

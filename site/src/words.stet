@@ -58,11 +58,14 @@ pub fn hint_text(hint: Hint, chain_length: Int) -> Text {
 
 fn way_on(count: Int) -> Text { "There's a way on if you take back {count}." }
 
+const maybe_no_chain = "The search ran out before it found an answer. There may be a chain that it didn't reach, or there may be none."
+
 // A title, and a sentence or two to go under it.
-pub fn verdict_text(verdict: Verdict) -> (Text, Text) {
+pub fn verdict_text(verdict: Verdict, best: Size?) -> (Text, Text) {
   claim (result.0 == "It closes") == (verdict is :closable(_))
   claim (result.0 == "It can never close") == (verdict is :impossible)
   claim (result.0 == "Undecided") == (verdict is :undecided)
+  claim (result.1 == maybe_no_chain) == (verdict is :undecided and best is none)
 
   match verdict {
     :closable(chain) => ("It closes", "The search found a chain of {chain.size} segments. Can you?")
@@ -70,9 +73,6 @@ pub fn verdict_text(verdict: Verdict) -> (Text, Text) {
       "It can never close",
       "Every chain of these segments jams, or comes back to a tail that it has had before.",
     )
-    :undecided => (
-      "Undecided",
-      "The search ran out before it found an answer. There may be a chain that it didn't reach, or there may be none.",
-    )
+    :undecided => ("Undecided", maybe_no_chain)
   }
 }

@@ -7,7 +7,6 @@ import ./bench { Card }
 import ./notation
 import ./puzzle { Puzzle }
 import ./saved
-import ./search { Verdict }
 import ./segment { Label, most_segments }
 import ./sketch { Sketch }
 import ./words
@@ -64,13 +63,13 @@ pub view Workshop(sketches: [Sketch]) {
 // Give it a `key`, so that one set's verdict is never shown for another.
 view Findings(sketches: [Sketch]) {
   live segments = sketch.to_segments(sketches)
-  var verdict: Verdict? = none
+  var searched: Puzzle? = none
 
   // The pause keeps a burst of clicks from waiting for a search after each.
   task run_search {
     set = @segments else return
     await sleep(250ms)
-    @verdict = Puzzle.homemade(set).verdict
+    @searched = Puzzle.homemade(set)
   }
 
   action copy_link() {
@@ -87,13 +86,13 @@ view Findings(sketches: [Sketch]) {
     }
   }
 
-  (title, detail) = match (@segments, @verdict) {
+  (title, detail) = match (@segments, @searched) {
     (none, _) => ("Not a set yet", "Each segment needs more teeth on one tape than on the other.")
     (_, none) => ("Searching…", "Trying the shortest chains first.")
-    (_, some(found)) => words.verdict_text(found)
+    (_, some(puzzle)) => words.verdict_text(puzzle.verdict, saved.progress.best(puzzle))
   }
 
-  <section class="findings" class.closable={@verdict is some(:closable(_))}>
+  <section class="findings" class.closable={@searched?.verdict is some(:closable(_))}>
     <div role="status"><h2>{title}</h2><p>{detail}</p></div>
     <div class="buttons">
       <button disabled={@segments is none} on.click={copy_link()}>
