@@ -33,12 +33,12 @@ These are proved, for every chain and set:
 - **Editing.** A chain holds only its puzzle's segments. Adding, turning, removing, moving and cutting back each do just that, and leave the other segments as they were. Unjam keeps the longest start of the chain that isn't jammed.
 - **A search's answers.** A chain that it finds does close, and uses only the set's segments. No shorter one closes, unless its tail passes 64 teeth, which takes at least 44 segments. It says "can never close" only if no chain of any length does.
 - **"Undecided."** A homemade set is left undecided only if more than 20,000 tails come before any solution whose tail stays within 64 teeth, or if it has no such solution and its tail can pass 64.
-- **Hints.** A segment that a hint suggests begins a way to close the zipper, and there's a way on from wherever a hint says to go back to. With any more segments kept, the chain either can't close or makes the hint's search run out. A hint is "Undecided" only if the search from your own chain ran out, and no start of that chain has a way on that the search can find. A jammed chain is always said to be one that can't close. A supplied puzzle always has a hint.
+- **Hints.** A segment that a hint suggests begins a way to close the zipper, and there's a way on from wherever a hint says to go back to. With any more segments kept, the chain either can't close or makes the hint's search run out. A hint is "Undecided" only if the search from your own chain ran out, and no start of that chain has a way on that the search can find. A jammed chain is always said to be one that can't close. A supplied puzzle always has a hint, and so does any set that you've closed.
 - **Supplied puzzles.** Opening one gives a puzzle with its name, its set and its known solution.
 - **Surprise me** gives three segments that close. They have a solution that uses all three, is at least eight long, and is a shortest one in the search's sense.
 - **Bests.** Whatever text was saved, a best is the length of a chain that closes that puzzle. Recording a chain keeps it as the draft, makes it the best just when it closes and is shorter than any best so far, and leaves other puzzles alone. So no best gets worse.
 - **Notation.** A set or a chain that's written for a link or for saving reads back the same.
-- **Words.** The heading, a hint and the workshop's title are worded as "can never close" or "Undecided" only when that's the answer they were given, and the status line as "Zipped!" just when the zipper is closed.
+- **Words.** The heading, a hint and the workshop's title are worded as "can never close" or "Undecided" only when that's the answer they were given, and the status line as "Zipped!" just when the zipper is closed. The workshop says that there may be no chain only of an undecided set that you haven't closed.
 
 The proofs stop at the plain functions. They don't say that a button calls the right one, that a view shows its answer, or that the browser keeps what's saved. Nor do they cover a call that panics or never ends.
 

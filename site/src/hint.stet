@@ -74,7 +74,7 @@ pub fn hint(puzzle: Puzzle, progress: Progress, chain: [Segment]) -> Hint {
   }
 
   if puzzle.verdict is :impossible { return :impossible }
-  known = puzzle.solution().map(solution => rejoin(chain, solution))
+  known = progress.shortest_known(puzzle).map(solution => rejoin(chain, solution))
   if known is some(route) and route.keep == chain.size { return :go_on(route.more) }
   verdict = search(puzzle.pieces, chain, hint_budget)
   if verdict is :closable(more) { return :go_on(more) }

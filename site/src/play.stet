@@ -112,8 +112,7 @@ view Heading(puzzle: Puzzle) {
 
 // The badge that's sewn on when the zipper closes.
 view Patch(puzzle: Puzzle, length: Size) {
-  // The player's own chain may be all that's known of a set that the search left undecided.
-  shortest = min(puzzle.solution()?.size else length, saved.progress.best(puzzle) else length)
+  shortest = saved.progress.shortest_known(puzzle)?.size else length
 
   <div class="patch" class.perfect={length <= shortest}>
     <span>"Closed with"</span>

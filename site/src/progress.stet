@@ -23,8 +23,13 @@ pub fn Progress.draft(self, puzzle: Puzzle) -> List<Segment> {
   notation.read_chain(puzzle.segments, @attempt(puzzle).draft) else []
 }
 
-// The length of the shortest chain that has closed the puzzle. Saved text can be edited, so the
-// chain is checked again.
+// Saved text can be edited, so the chain is checked again.
+fn Progress.best_chain(self, puzzle: Puzzle) -> List<Segment>? {
+  chain = try notation.read_chain(puzzle.segments, @attempt(puzzle).best)
+  if closes(chain) { chain } else { none }
+}
+
+// The length of the shortest chain that has closed the puzzle.
 pub fn Progress.best(self, puzzle: Puzzle) -> Size? {
   // Whatever was saved, a best is the length of a chain that does close this puzzle.
   claim if result is some(length) {
@@ -33,8 +38,17 @@ pub fn Progress.best(self, puzzle: Puzzle) -> Size? {
     }
   }
 
-  chain = try notation.read_chain(puzzle.segments, @attempt(puzzle).best)
-  if closes(chain) { chain.size } else { none }
+  @best_chain(puzzle)?.size
+}
+
+// The puzzle's own solution, or the player's best if that's shorter or is all there is.
+pub fn Progress.shortest_known(self, puzzle: Puzzle) -> List<Segment>? {
+  claim if result is some(chain) { is_solution(chain) and is_made_of(puzzle.pieces, chain) }
+  claim if puzzle.verdict is :closable(found) { result is some(chain) and chain.size <= found.size }
+  claim if @best(puzzle) is some(best) { result is some(chain) and chain.size <= best }
+
+  own = @best_chain(puzzle) else return puzzle.solution()
+  if puzzle.solution() is some(found) and found.size <= own.size { found } else { own }
 }
 
 pub fn Progress.record(edit self, puzzle: Puzzle, chain: [Segment]) {
