@@ -95,6 +95,18 @@ test "two tabs on one puzzle keep the later chain, and the better best" {
   expect first.texts(css(".record")) == ["Shortest known: 4 · Your best: 4"]
 }
 
+test "a tab that was left open doesn't wipe out the chain that's been built in another" {
+  forgotten = open_tab("/?puzzle=tent")
+  forgotten.click("Turn the sound off")
+  busy = open_tab("/?puzzle=tent")
+  add_chain(busy, "BcACcBCc")
+  busy.close()
+  (key, chain) = each(("ctrl+shift+z", "BcACcBCc"), ("shift+a", "BcACcBCca"))
+  forgotten.press(key)
+  forgotten.reload()
+  expect listed_chain(forgotten) == chain
+}
+
 test "saved text that doesn't close a puzzle earns nothing" {
   tab = open_tab("/")
   tab.store(:local, "zipper.progress", `{"attempts":{"srd-s.r-rdr":{"draft":"AZ","best":"BA"}}}`)
