@@ -200,3 +200,23 @@ test "random edits to each puzzle leave the page agreeing with the model" {
     expect_game(tab, game)
   }
 }
+
+// Each tab has its own history, in which a change that the other makes is one more step.
+test "two tabs that take random turns on a puzzle always show, and keep, the same chain" {
+  set_time_limit(120s)
+  seed = each(0..4)
+  var rng = random.new(seed)
+  garment = Garment.all[seed]
+  tabs = [open_quietly("/?puzzle={garment.name}"), open_tab("/?puzzle={garment.name}")]
+  var games = [Game { set: garment.set }; 2]
+  for _ in 0..40 {
+    player = rng.below(2)
+    take_step(tabs[player], edit games[player], edit rng)
+    chain = copy games[player].chain
+    if games[1 - player].chain != chain { games[1 - player].change_to(chain) }
+    for tab in tabs {
+      expect listed_chain(tab) == chain
+      expect_status(tab, Tapes(garment.set, chain))
+    }
+  }
+}
