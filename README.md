@@ -15,7 +15,7 @@ It's written in Stet, and needs Node 22.15 or later to build. Stet's pages are e
 - **Hint** names a next segment, or says how many to take back.
 - The **Workshop** searches a set as you design it, and **Surprise me** invents one that closes. A set has up to five segments, with one to four teeth on a tape.
 
-Your chains and best results are kept in the browser. If two tabs play the same puzzle, the later change is the chain that's kept.
+Your chains and best results are kept in the browser. Two tabs on the same puzzle show the same chain, and Undo in either can take back what the other did.
 
 ## Where the brief was open
 
@@ -54,7 +54,7 @@ These are only tested:
 - That a search goes no further than its limits, and that Surprise me comes to an end.
 - That following hints one after another reaches the end.
 - What the page draws and says. The status line, the teeth, the outlines, the jam's mark and the slider's height are compared with a plain model at each step of all twelve solutions, and after each of 30 random moves on each of 14 sets. The slider is watched as it climbs, to see that it's never drawn past a mismatch.
-- That the buttons make the right edits, and selecting, undo, redo and reloading, by those same random moves. Keys, dragging, two tabs, addresses and the workshop's controls have only fixed examples.
+- That the buttons make the right edits, and selecting, undo, redo and reloading, by those same random moves, in one tab and shared between two. Keys, dragging, addresses and the workshop's controls have only fixed examples.
 
 The sounds aren't tested, beyond the switch that turns them off.
 

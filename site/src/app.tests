@@ -82,12 +82,14 @@ test "the list of puzzles shows what has been closed, in any tab" {
   expect first.texts(css("h1")) == ["No. 4 Boot"] and first.count(css("dialog")) == 0
 }
 
-test "two tabs on one puzzle keep the later chain, and the better best" {
+test "two tabs on one puzzle share its chain, and keep the better best" {
   first = open_tab("/?puzzle=jeans")
   first.click("Turn the sound off")
   second = open_tab("/?puzzle=jeans")
   add_chain(second, "AbAaAaB")
+  first.click("Start over")
   add_chain(first, "AbBa")
+  for _ in 0..5 { second.click("Undo") }
   add_chain(second, "a")
   expect second.is_visible("It can be done with 4")
   first.reload()
@@ -105,6 +107,31 @@ test "a tab that was left open doesn't wipe out the chain that's been built in a
   forgotten.press(key)
   forgotten.reload()
   expect listed_chain(forgotten) == chain
+}
+
+test "a hint goes when another tab changes the chain, but not when it plays another puzzle" {
+  tab = open_tab("/?puzzle=jeans")
+  tab.click("Turn the sound off")
+  tab.click("Hint")
+  add_chain(open_tab("/?puzzle=boot"), "C")
+  expect tab.is_visible("Add it") and tab.is_disabled("Undo")
+  add_chain(open_tab("/?puzzle=jeans"), "A")
+  expect tab.is_visible("Hint") and listed_chain(tab) == "A"
+}
+
+test "a chain that can't be saved stays on the page" {
+  tab = open_tab("/?puzzle=jeans")
+  tab.click("Turn the sound off")
+  add_chain(tab, "A")
+  tab.set_storage_full(true)
+  add_chain(tab, "bB")
+  tab.hide()
+  tab.show()
+  expect listed_chain(tab) == "AbB"
+    and tab.is_visible("Your changes couldn't be saved on this device.")
+  tab.set_storage_full(false)
+  add_chain(open_tab("/?puzzle=boot"), "C")
+  expect listed_chain(tab) == "AbB"
 }
 
 test "saved text that doesn't close a puzzle earns nothing" {

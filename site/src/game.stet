@@ -30,7 +30,19 @@ pub helper game(puzzle: Puzzle) {
     settle()
   }
 
-  // Every change to the chain ends here.
+  // Another tab may be playing this puzzle too. What it does is a step here, which Undo can take
+  // back, so that neither tab's chain is saved over the other's unseen.
+  task follow_other_tabs {
+    restart on saved.progress.draft(puzzle)
+
+    draft = saved.progress.draft(puzzle)
+    if draft == @chain { return }
+    @history.change(edit @board, it => it = Board(puzzle.segments, draft))
+    @selected_id = none
+    @tip = none
+  }
+
+  // Every change that's made in this tab ends here.
   fn settle() {
     @tip = none
     saved.record(puzzle, @chain)
@@ -86,13 +98,13 @@ pub helper game(puzzle: Puzzle) {
   }
 
   pub fn undo() {
-    @history.undo(edit @board)
+    if not @history.undo(edit @board) { return }
     @selected_id = none
     settle()
   }
 
   pub fn redo() {
-    @history.redo(edit @board)
+    if not @history.redo(edit @board) { return }
     @selected_id = none
     settle()
   }
