@@ -117,6 +117,26 @@ test "the workshop is found as it was left" {
   expect tab.address() == "/?workshop=r-ddr"
 }
 
+test "a design comes back after Surprise me, or a segment's removal" {
+  tab = open_tab("/?workshop=r-dd.sr-d")
+  tab.click("Lengthen A's right tape")
+  tab.click(each("Surprise me", "Remove A"))
+  tab.click("Undo")
+  expect tab.address() == "/?workshop=r-ddr.sr-d"
+}
+
+test "changing a friend's set doesn't cost a person their own design" {
+  tab = open_tab("/?workshop=r-dd")
+  tab.click("Lengthen A's right tape")
+  tab.visit("/?set=s-sr")
+  tab.click("Change it in the workshop")
+  tab.click("Add a segment")
+  for design in ["s-sr", "r-ddr"] {
+    tab.click("Undo")
+    expect tab.address() == "/?workshop={design}"
+  }
+}
+
 test "Surprise me gives a set that closes, and Copy link a link that plays it" {
   tab = open_tab("/?workshop=r-dd")
   tab.click("Surprise me")
