@@ -13,7 +13,7 @@ It's written in Stet, and needs Node 22.15 or later to build. Stet's pages are e
 - Dotted outlines show the unmatched tail, which is what the side that's behind needs next.
 - **Turn** and **Remove** act on the last segment, or on the one whose letter you've clicked. Drag a letter to move it.
 - **Hint** names a next segment, or says how many to take back.
-- The **Workshop** searches a set as you design it, and **Surprise me** invents one that closes. A set has up to five segments, with one to four teeth on a tape.
+- The **Workshop** searches a set as you design it, and **Surprise me** invents one that closes. A set has up to five segments, with one to four teeth on a tape. Its **Undo** brings back any design that was replaced, until the page is reloaded.
 
 Your chains and best results are kept in the browser. Two tabs on the same puzzle show the same chain, and Undo in either can take back what the other did.
 
@@ -54,7 +54,8 @@ These are only tested:
 - That a search goes no further than its limits, and that Surprise me comes to an end.
 - That following hints one after another reaches the end.
 - What the page draws and says. The status line, the teeth, the outlines, the jam's mark and the slider's height are compared with a plain model at each step of all twelve solutions, and after each of 30 random moves on each of 14 sets. The slider is watched as it climbs, to see that it's never drawn past a mismatch.
-- That the buttons make the right edits, and selecting, undo, redo and reloading, by those same random moves, in one tab and shared between two. Keys, dragging, addresses and the workshop's controls have only fixed examples.
+- That the buttons make the right edits, and selecting, undo, redo and reloading, by those same random moves, in one tab and shared between two. Keys, dragging and addresses have only fixed examples.
+- That each of the workshop's controls changes just its own part of a design, and that Undo and Redo go through every design, by random clicks.
 
 The sounds aren't tested, beyond the switch that turns them off.
 
@@ -70,7 +71,7 @@ It's all in site/src, with each file's tests and styles beside it. model.tests h
 | The rules | segment, zipper, tail, search, hint, puzzle |
 | What the search's limits mean, for its claims | reach |
 | Other plain code | board, sketch, notation, progress, screen, geometry, camera, words, commands |
-| State | game, motion, saved, sound |
+| State | game, designs, motion, saved, sound |
 | Views | app, frame, play, stage, tape, teeth, tray, status, aids, strip, shelf, help, workshop, bench |
 
-The page uses Stet's look, icons, dialog, toasts, tooltips and shortcuts, with extra/sortable for the chain and extra/undo for its history. It leaves out extra/zoomable, which pans over a fixed picture: here the view has to follow the slider by itself, and only the rows in view are drawn. It leaves out widgets/tabs too, since each screen has an address of its own.
+The page uses Stet's look, icons, dialog, toasts, tooltips and shortcuts, with extra/sortable for the chain, and extra/undo for its history and the workshop's. It leaves out extra/zoomable, which pans over a fixed picture: here the view has to follow the slider by itself, and only the rows in view are drawn. It leaves out widgets/tabs too, since each screen has an address of its own.

@@ -10,7 +10,7 @@
 }
 
 header, .findings { display: flex; flex-wrap: wrap; align-items: center; justify-content: space-between; gap: 0.8rem; }
-header > div { color: #fff8ea; }
+header > :first-child { color: #fff8ea; }
 header button { background: var(--paper); }
 h1 { font-size: 2.1rem; }
 h1, h2, p { margin: 0; color: inherit; }

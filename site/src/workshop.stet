@@ -4,6 +4,7 @@ import icons { Icon }
 import router
 import widgets/toasts
 import ./bench { Card }
+import ./designs
 import ./notation
 import ./puzzle { Puzzle }
 import ./saved
@@ -11,16 +12,9 @@ import ./segment { Label, most_segments }
 import ./sketch { Sketch }
 import ./words
 
-// The design lives in the address, so that a reload or Back finds it as it was.
-pub view Workshop(sketches: [Sketch]) {
-  fn change(make_change: fn(edit List<Sketch>)) {
-    var changed: List<Sketch> = sketches
-    make_change(edit changed)
-    text = notation.write_sketches(changed)
-    saved.set_design(text)
-    router.replace("?workshop={text}")
-  }
+const new_sketch = Sketch { left: [:square], right: [:round, :diamond] }
 
+pub view Workshop(sketches: [Sketch]) {
   <title>"Workshop · The Uneven Zipper"</title>
   <main class="workshop cloth-homemade">
     <header>
@@ -28,14 +22,34 @@ pub view Workshop(sketches: [Sketch]) {
         <h1>"Workshop"</h1>
         <p>"Design a set of your own. Click a tooth to change its shape."</p>
       </div>
-      <button
-        on.click={
-          invented = sketch.invent(Random.below(1 << 48))
-          change(it => it = invented)
-        }
-      >
-        <Icon name={icons.dices}/>"Surprise me"
-      </button>
+      <div class="buttons">
+        <button
+          class="icon"
+          aria-label="Undo"
+          data-tip="Undo"
+          disabled={not designs.can_undo(sketches)}
+          on.click={designs.undo(sketches)}
+        >
+          <Icon name={icons.undo_2}/>
+        </button>
+        <button
+          class="icon"
+          aria-label="Redo"
+          data-tip="Redo"
+          disabled={not designs.can_redo(sketches)}
+          on.click={designs.redo(sketches)}
+        >
+          <Icon name={icons.redo_2}/>
+        </button>
+        <button
+          on.click={
+            invented = sketch.invent(Random.below(1 << 48))
+            designs.change(sketches, it => it = invented)
+          }
+        >
+          <Icon name={icons.dices}/>"Surprise me"
+        </button>
+      </div>
     </header>
     <Findings key={notation.write_sketches(sketches)} sketches={sketches}/>
     <div class="bench" tabindex="-1">
@@ -44,14 +58,14 @@ pub view Workshop(sketches: [Sketch]) {
           label={Label(at)}
           sketch={design}
           can_remove={sketches.size > 1}
-          on.change={change(it => it[at] = value)}
-          on.remove={change(it => _ = it.remove(at))}
+          on.change={designs.change(sketches, it => it[at] = value)}
+          on.remove={designs.change(sketches, it => _ = it.remove(at))}
         />
       }
       if sketches.size < most_segments {
         <button
           class="plain another"
-          on.click={change(it => it.push(Sketch { left: [:square], right: [:round, :diamond] }))}
+          on.click={designs.change(sketches, it => it.push(new_sketch))}
         >
           <Icon name={icons.plus}/>"Add a segment"
         </button>
