@@ -38,3 +38,14 @@ test "keys go to the new puzzle after a move to it" {
   for key in ["a", "b", "enter", "c"] { tab.press(key) }
   expect tab.texts(css("h1")) == ["No. 2 Pencil case"] and listed_chain(tab) == "C"
 }
+
+test "each of a full set's letters adds its own segment, and with Shift adds it turned" {
+  tab = open_tab("/?set=r-dd.d-ss.s-rr.rr-ddd.dd-sss")
+  tab.click("Turn the sound off")
+  for letter in ["a", "b", "c", "d", "e"] {
+    tab.press(letter)
+    tab.press("shift+{letter}")
+  }
+
+  expect listed_chain(tab) == "AaBbCcDdEe"
+}

@@ -49,6 +49,27 @@ test "a letter that's dragged forward lands after the ones that it passes" {
   expect listed_chain(tab) == "AaBb"
 }
 
+test "the keys can move a letter from any place in the chain to any other" {
+  set_time_limit(120s)
+  tab = open_tab("/")
+  tab.click("Turn the sound off")
+  add_chain(tab, "BAab")
+  for from in 0..4 {
+    for to in 0..4 {
+      var letters = listed_chain(tab).into_bytes()
+      tab.press_in(css(".links > :nth-child({from + 1}) > button:not(.letter)"), "space")
+      for _ in 0..(to - from).abs() {
+        tab.press(if to < from { "left" } else { "right" })
+      }
+
+      tab.press("space")
+      moved = letters.remove(from)
+      letters.insert(to, moved)
+      expect listed_chain(tab).bytes == letters
+    }
+  }
+}
+
 test "Undo and Redo go through every change, including Start over" {
   tab = open_tab("/")
   expect tab.is_disabled("Undo")
