@@ -20,7 +20,7 @@ Your chains and best results are kept in the browser. Two tabs on the same puzzl
 ## Where the brief was open
 
 - **End for end** is half a turn on the table, so it swaps the tapes as well as reversing the teeth.
-- **A search runs out** on a homemade set when it has tried 20,000 tails, or when it finds nothing after passing over a tail of more than 64 teeth. Both are reported as undecided. If it has tried every tail that the set can ever have, it says that the set can never close. A hint searches in the same way from your chain, for 3,000 tails, and then from each shorter start of it.
+- **A search runs out** on a homemade set when it has tried 20,000 tails, or when it finds nothing after passing over a tail of more than 64 teeth. Both are reported as undecided. If it has tried every tail that the set can ever have, it says that the set can never close. A hint searches in the same way from your chain, for 3,000 tails, and then from each shorter start of it. On a chain of 50 that has strayed, that takes about half a second.
 
 ## The rules, and how they're kept
 
@@ -33,7 +33,8 @@ These are proved, for every chain and set:
 - **Editing.** A chain holds only its puzzle's segments. Adding, turning, removing, moving and cutting back each do just that, and leave the other segments as they were. Unjam keeps the longest start of the chain that isn't jammed.
 - **A search's answers.** A chain that it finds does close, and uses only the set's segments. No shorter one closes, unless its tail passes 64 teeth, which takes at least 44 segments. It says "can never close" only if no chain of any length does.
 - **"Undecided."** A homemade set is left undecided only if more than 20,000 tails come before any solution whose tail stays within 64 teeth, or if it has no such solution and its tail can pass 64.
-- **Hints.** A segment that a hint suggests begins a way to close the zipper, and there's a way on from wherever a hint says to go back to. With any more segments kept, the chain either can't close or makes the hint's search run out. A hint is "Undecided" only if the search from your own chain ran out, and no start of that chain has a way on that the search can find. A jammed chain is always said to be one that can't close. A supplied puzzle always has a hint, and so does any set that you've closed.
+- **Hints.** A segment that a hint suggests begins a way to close the zipper, and there's a way on from wherever a hint says to go back to. With any more segments kept, the chain either can't close or passes the limits of a hint's search. A supplied puzzle always has such a hint, and so does any set that you've closed.
+- **A hint with no way on.** On a set that might close, that happens only when every start of your chain either can't close or passes those limits. It's "Undecided" only if your whole chain passes them, and a jammed chain is always said to be one that can't close.
 - **Supplied puzzles.** Opening one gives a puzzle with its name, its set and its known solution.
 - **Surprise me** gives three segments that close. They have a solution that uses all three, is at least eight long, and is a shortest one in the search's sense.
 - **Bests.** Whatever text was saved, a best is the length of a chain that closes that puzzle. Recording a chain keeps it as the draft, makes it the best just when it closes and is shorter than any best so far, and leaves other puzzles alone. So no best gets worse.
@@ -53,6 +54,7 @@ These are only tested:
 - That all twelve puzzles open and can be played to the end, and that their solutions are the shortest.
 - That a search goes no further than its limits, and that Surprise me comes to an end.
 - That following hints one after another reaches the end.
+- That a hint's words, the heading and the badge give the right segment and the right numbers.
 - What the page draws and says. The status line, the teeth, the outlines, the jam's mark and the slider's height are compared with a plain model at each step of all twelve solutions, and after each of 30 random moves on each of 14 sets. The slider is watched as it climbs, to see that it's never drawn past a mismatch.
 - That the buttons make the right edits, and selecting, undo, redo and reloading, by those same random moves, in one tab and shared between two. Keys, dragging and addresses have only fixed examples.
 - That each of the workshop's controls changes just its own part of a design, and that Undo and Redo go through every design, by random clicks.
