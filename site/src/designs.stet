@@ -2,8 +2,8 @@
 //
 // The design lives in the address, so that a reload or Back finds it as it was. Each function is
 // given it as `bench`.
-import extra/undo
 import router
+import extra/undo
 import ./notation
 import ./saved
 import ./sketch { Sketch }

@@ -73,8 +73,10 @@ pub fn verdict_text(verdict: Verdict, best: Size?) -> (Text, Text) {
       "It can never close",
       "Every chain of these segments jams, or comes back to a tail that it has had before.",
     )
-    :undecided if best is some(length) =>
-      ("Undecided", "The search ran out, but you've closed this set yourself, with {length} segments.")
+    :undecided if best is some(length) => (
+      "Undecided",
+      "The search ran out, but you've closed this set yourself, with {length} segments.",
+    )
     :undecided => ("Undecided", maybe_no_chain)
   }
 }
