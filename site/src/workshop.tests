@@ -117,6 +117,20 @@ test "the workshop is found as it was left" {
   expect tab.address() == "/?workshop=r-ddr"
 }
 
+test "a damaged design gives way to a newcomer's, and costs nothing else that was saved" {
+  tab = open_tab("/?puzzle=purse")
+  tab.store(:local, "zipper.settings", `{"is_muted":true,"design":"r-rx.s-rd"}`)
+  add_chain(tab, "AB")
+  tab.reload()
+  tab.click("Workshop")
+  expect tab.texts(css("h1")) == ["Workshop"] and tab.address() == "/?workshop=d-drd.rd-sdd.ss-r"
+  tab.click("Remove A")
+  tab.visit("/?puzzle=purse")
+  expect tab.is_visible("Turn the sound on") and tab.is_visible("Shortest known: 2 · Your best: 2")
+  tab.click("Workshop")
+  expect tab.address() == "/?workshop=rd-sdd.ss-r"
+}
+
 test "a design comes back after Surprise me, or a segment's removal" {
   tab = open_tab("/?workshop=r-dd.sr-d")
   tab.click("Lengthen A's right tape")
@@ -158,7 +172,9 @@ test "two homemade sets keep their own chains" {
 }
 
 test "a damaged link says so" {
-  tab = open_tab(each("/?set=r-d", "/?set=", "/?workshop=r-", "/?puzzle=hat"))
+  tab = open_tab(
+    each("/?set=r-d", "/?set=", "/?workshop=r-", "/?workshop=r-rx.s-rd", "/?puzzle=hat")
+  )
   expect tab.is_visible("This link has lost some teeth")
   tab.click("Choose a puzzle")
   expect tab.is_visible("0 of 12 closed")
