@@ -5,6 +5,7 @@ import widgets/tooltips
 import ./help { Help }
 import ./puzzle { Garment }
 import ./saved
+import ./screen
 import ./shelf { Shelf }
 
 type Popup = shelf | help
@@ -24,7 +25,7 @@ pub view Frame(current: Garment? = none, children: view(), ...div) {
       <button class="ghost" on.click={open_shelf()}>
         <Icon name={icons.layout_grid}/><span class="label">"Puzzles"</span>
       </button>
-      <a class="button ghost" href="?workshop={saved.settings.design}">
+      <a class="button ghost" href="?workshop={screen.design_to_open(saved.settings.design)}">
         <Icon name={icons.pencil_ruler}/><span class="label">"Workshop"</span>
       </a>
       <button class="ghost" on.click={open_help()}>

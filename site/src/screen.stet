@@ -18,3 +18,12 @@ pub fn Screen.of(puzzle: Str?, set: Str?, workshop: Str?) -> Screen? {
 
   :supplied(Garment.from_name(try puzzle) else return :broken_link)
 }
+
+// The design that the top bar's link to the workshop asks for.
+pub fn design_to_open(saved: Str) -> Text {
+  // Whatever was saved, the link opens a workshop. A design that can be read is never passed over.
+  claim Screen.of(none, none, result) is some(:workshop(_))
+  claim if notation.read_sketches(saved) is not none { result == saved }
+
+  saved
+}

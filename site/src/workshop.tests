@@ -1,3 +1,4 @@
+import json
 import test_tabs { BrowserTab, css, open_tab, wait }
 import ./reading { add_chain, drawn_teeth, listed_chain }
 
@@ -129,6 +130,26 @@ test "a damaged design gives way to a newcomer's, and costs nothing else that wa
   expect tab.is_visible("Turn the sound on") and tab.is_visible("Shortest known: 2 · Your best: 2")
   tab.click("Workshop")
   expect tab.address() == "/?workshop=rd-sdd.ss-r"
+}
+
+// Random text is hardly ever near a design, so this splices some into one.
+test "Workshop opens a workshop, whatever has become of the saved settings" (
+  at: u8,
+  lost: u8,
+  gained: Text,
+  is_in_design: Bool,
+) {
+  whole = if is_in_design { "r-rd.s-rd.dd-s.rrrr-d.s-ss" } else { `{"design":"r-rd.s-rd"}` }
+  from = Int(at) % whole.size
+  damaged = "{whole[..from]}{gained}{whole[min(from + lost, whole.size)..]}"
+  tab = open_tab("/")
+  tab.store(
+    :local,
+    "zipper.settings",
+    if is_in_design { "\{\"design\":{json.encode(damaged)}}" } else { damaged },
+  )
+  tab.click("Workshop")
+  expect tab.texts(css("h1")) == ["Workshop"]
 }
 
 test "a design comes back after Surprise me, or a segment's removal" {
