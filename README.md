@@ -13,7 +13,7 @@ It's written in Stet, and needs Node 22.15 or later to build. Stet's pages are e
 - Dotted outlines show the unmatched tail, which is what the side that's behind needs next.
 - **Turn** and **Remove** act on the last segment, or on the one whose letter you've clicked. Drag a letter to move it.
 - **Hint** names a next segment, or says how many to take back.
-- The **Workshop** searches a set as you design it, and **Surprise me** invents one that closes. A set has up to five segments, with one to four teeth on a tape. Its **Undo** brings back any design that was replaced, until the page is reloaded.
+- The **Workshop** searches a set as you design it, and **Surprise me** invents one that closes. A set has up to five segments, with one to four teeth on a tape. Its **Undo** brings back any design that was replaced, until the page is reloaded. A saved design that can't be read gives way to the one that a newcomer gets.
 
 Your chains and best results are kept in the browser. Two tabs on the same puzzle show the same chain, and Undo in either can take back what the other did.
 
@@ -39,6 +39,7 @@ These are proved, for every chain and set:
 - **Surprise me** gives three segments that close. They have a solution that uses all three, is at least eight long, and is a shortest one in the search's sense.
 - **Bests.** Whatever text was saved, a best is the length of a chain that closes that puzzle. Recording a chain keeps it as the draft, makes it the best just when it closes and is shorter than any best so far, and leaves other puzzles alone. So no best gets worse.
 - **Notation.** A set or a chain that's written for a link or for saving reads back the same.
+- **The workshop's link.** Whatever text was saved as the design, the design that's chosen for the top bar's link is one that opens a workshop. It's the saved one whenever that can be read.
 - **Words.** The heading, a hint and the workshop's title are worded as "can never close" or "Undecided" only when that's the answer they were given, and the status line as "Zipped!" just when the zipper is closed. The workshop says that there may be no chain only of an undecided set that you haven't closed.
 
 The proofs stop at the plain functions. They don't say that a button calls the right one, that a view shows its answer, or that the browser keeps what's saved. Nor do they cover a call that panics or never ends.
@@ -58,6 +59,7 @@ These are only tested:
 - What the page draws and says. The status line, the teeth, the outlines, the jam's mark and the slider's height are compared with a plain model at each step of all twelve solutions, and after each of 30 random moves on each of 14 sets. The slider is watched as it climbs, to see that it's never drawn past a mismatch.
 - That the buttons make the right edits, and selecting, undo, redo and reloading, by those same random moves, in one tab and shared between two. Keys, dragging and addresses have only fixed examples.
 - That each of the workshop's controls changes just its own part of a design, and that Undo and Redo go through every design, by random clicks.
+- That Workshop in the top bar follows that link, with saved settings that are damaged at random.
 
 The sounds aren't tested, beyond the switch that turns them off.
 

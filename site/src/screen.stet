@@ -1,6 +1,7 @@
 // Which screen an address asks for.
 import ./notation
 import ./puzzle { Garment }
+import ./saved { Settings }
 import ./segment { Segment }
 import ./sketch { Sketch }
 
@@ -19,11 +20,19 @@ pub fn Screen.of(puzzle: Str?, set: Str?, workshop: Str?) -> Screen? {
   :supplied(Garment.from_name(try puzzle) else return :broken_link)
 }
 
-// The design that the top bar's link to the workshop asks for.
-pub fn design_to_open(saved: Str) -> Text {
+// The design that a newcomer gets.
+const first_design: List<Sketch> =
+  notation.read_sketches(Settings {}.design) else panic("the first design can't be read")
+
+// The design that the top bar's link to the workshop asks for, given the one that's saved.
+pub fn design_to_open(design: Str) -> Text {
   // Whatever was saved, the link opens a workshop. A design that can be read is never passed over.
   claim Screen.of(none, none, result) is some(:workshop(_))
-  claim if notation.read_sketches(saved) is not none { result == saved }
+  claim if notation.read_sketches(design) is not none { result == design }
 
-  saved
+  if notation.read_sketches(design) is none {
+    notation.write_sketches(first_design)
+  } else {
+    design
+  }
 }

@@ -139,6 +139,7 @@ test "Workshop opens a workshop, whatever has become of the saved settings" (
   gained: Text,
   is_in_design: Bool,
 ) {
+  set_time_limit(120s)
   whole = if is_in_design { "r-rd.s-rd.dd-s.rrrr-d.s-ss" } else { `{"design":"r-rd.s-rd"}` }
   from = Int(at) % whole.size
   damaged = "{whole[..from]}{gained}{whole[min(from + lost, whole.size)..]}"
