@@ -59,6 +59,7 @@ These are only tested:
 - What the page draws and says. The status line, the teeth, the outlines, the jam's mark and the slider's height are compared with a plain model at each step of all twelve solutions, and after each of 30 random moves on each of 14 sets. The slider is watched as it climbs, to see that it's never drawn past a mismatch.
 - That the buttons make the right edits, and selecting, undo, redo and reloading, by those same random moves, in one tab and shared between two. Keys, dragging and addresses have only fixed examples.
 - That each of the workshop's controls changes just its own part of a design, and that Undo and Redo go through every design, by random clicks.
+- That the tray's buttons are all one size, with each segment next to its turned self, for one to five segments in 48 windows from 360 wide upward. With up to three segments, Turn and Remove show at 360 by 640.
 - That Workshop in the top bar follows that link, with saved settings that are damaged at random.
 
 The sounds aren't tested, beyond the switch that turns them off.

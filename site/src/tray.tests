@@ -71,7 +71,7 @@ test "with up to three segments, a small phone shows Turn and Remove through a w
   add_chain(tab, solution[1..])
   expect_tools_in_view(tab)
 
-  // This jams all but the last of these sets, and the hint then has the most to say.
+  // Turning the last segment usually jams, and a hint then has more to say.
   tab.press("t")
   tab.press("h")
   expect_tools_in_view(tab)
