@@ -8,7 +8,7 @@ test "the first puzzle closes with A and then B" {
   tab = open_tab("/")
   expect tab.is_visible("Pick a segment to begin.")
   tab.click("Add A")
-  expect tab.is_visible("The right tape needs")
+  expect tab.is_visible("The right tape needs 2 teeth")
   expect tab.attribute(css("[role=status] [role=img]"), "aria-label") == "round, diamond"
   tab.click("Add B")
   expect tab.is_visible("All 4 pairs of teeth match.") and tab.is_disabled("Add A")

@@ -3,7 +3,7 @@ import random
 import test_tabs { BrowserTab, css, open_tab, wait }
 import ./model { Game, Tapes, letters_of, shape_name }
 import ./reading {
-  Mark, add_chain, listed_chain, marks, piece_name, place, shape_in, slider_height,
+  Mark, add_chain, hidden_teeth, listed_chain, marks, piece_name, place, row_of_teeth, slider_height,
 }
 
 with test_tabs
@@ -18,6 +18,8 @@ fn open_quietly(address: Str) -> BrowserTab {
 fn expect_status(tab: BrowserTab, tapes: Tapes) {
   row = tapes.joined()
   behind = if tapes.left.size < tapes.right.size { "left" } else { "right" }
+  tail = tapes.needs(behind)
+  hidden = hidden_teeth(tab)
   expected: List<Text> = if tapes.is_closed() {
     ["Zipped!", "All {row} pairs of teeth match."]
   } else if tapes.is_jammed() {
@@ -28,19 +30,17 @@ fn expect_status(tab: BrowserTab, tapes: Tapes) {
   } else if tapes.left == "" {
     ["Pick a segment to begin.", "Teeth are read from the bottom up."]
   } else {
-    ["The {behind} tape needs", ""]
+    [
+      "The {behind} tape needs {tail.size} {if tail.size == 1 { "tooth" } else { "teeth" }}",
+      if hidden == 0 { "" } else { "+{hidden} more" },
+    ]
   }
 
   expect tab.texts(css(".reading [role=status] > *")) == expected
   expect tab.is_visible("Unjam") == tapes.is_jammed()
   expect (tab.count(css(".scene > .patch")) == 1) == tapes.is_closed()
 
-  tail = tapes.needs(behind)
-  icons = tab.count(css(".reading .teeth > svg"))
-  expect List
-      .filled_by(icons, at => shape_in(tab, ".reading .teeth > :nth-child({at + 1})"))
-      .join("")
-    == tail
+  expect row_of_teeth(tab, ".reading") == tail[..tail.size - hidden]
   if tail != "" {
     expect tab.attribute(css(".reading .teeth"), "aria-label")
       == tail.bytes.map(shape_name).join(", ")

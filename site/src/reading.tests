@@ -38,6 +38,18 @@ pub fn shape_in(tab: BrowserTab, selector: Str) -> Text {
   panic("{selector} has no tooth")
 }
 
+// The teeth in the row that's inside `parent`, by their first letters.
+pub fn row_of_teeth(tab: BrowserTab, parent: Str) -> Text {
+  count = tab.count(css("{parent} .teeth > svg"))
+  List.filled_by(count, at => shape_in(tab, "{parent} .teeth > :nth-child({at + 1})")).join("")
+}
+
+// How many teeth the status line says that it has left out.
+pub fn hidden_teeth(tab: BrowserTab) -> Int {
+  label = tab.texts(css(".reading .more")).first() else return 0
+  label.strip_suffix(" more")?.to_int() else panic("{label} gives no number")
+}
+
 // How far to the right of the middle something is drawn, and in which row.
 pub fn place(tab: BrowserTab, selector: Str) -> (F64, Int) {
   transform = tab.attribute(css(selector), "transform") else panic("{selector} has no place")

@@ -103,5 +103,5 @@ test "Unjam takes back the segment that jammed and those after it, and no others
   expect not tab.is_visible("Unjam")
   add_chain(tab, "ABB")
   tab.click("Unjam")
-  expect listed_chain(tab) == "Ab" and tab.is_visible("The right tape needs")
+  expect listed_chain(tab) == "Ab" and tab.is_visible("The right tape needs 4 teeth")
 }

@@ -18,6 +18,9 @@ pub fn describe_piece(piece: Segment) -> Text {
 
 pub fn headline(state: State, slider: Int) -> Text {
   claim (result == "Zipped!") == (state is :closed)
+  claim if state is :open(behind, tail) {
+    result.starts_with("The {behind.name} tape needs {tail.size} ")
+  }
 
   match state {
     :empty => "Pick a segment to begin."
