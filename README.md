@@ -10,7 +10,7 @@ It's written in Stet, and needs Node 22.15 or later to build. Stet's pages are e
 ## Playing
 
 - Click a segment, or press its letter, to add it. Shift and the letter adds it turned. Pointing at one previews it.
-- Dotted outlines show the unmatched tail, which is what the side that's behind needs next.
+- Dotted outlines show the unmatched tail, which is what the side that's behind needs next. The status line gives its length, and as many of its teeth as fit. If some don't, a button such as **+8 more** opens the whole tail, which follows the chain if another tab changes it.
 - **Turn** and **Remove** act on the last segment, or on the one whose letter you've clicked. Drag a letter to move it.
 - **Hint** names a next segment, or says how many to take back.
 - The **Workshop** searches a set as you design it, and **Surprise me** invents one that closes. A set has up to five segments, with one to four teeth on a tape. Its **Undo** brings back any design that was replaced, until the page is reloaded. A saved design that can't be read gives way to the one that a newcomer gets.
@@ -29,6 +29,7 @@ These are proved, for every chain and set:
 - **Closing.** The zipper closes exactly when its two complete lists of teeth are identical and not empty.
 - **The slider** joins every pair of teeth up to the first mismatch or the end of a tape, and no more.
 - **The tail** is exactly what the shorter side lacks, and nothing that's added after a jam can close the zipper.
+- **The status line's count** is the tail's length. However many teeth its row has room for, those to be shown and those to be called hidden add up to the tail, and none is hidden if they all fit. Measuring that room is only tested.
 - **Turning** a segment swaps and reverses its tapes, and turning it twice changes nothing.
 - **Editing.** A chain holds only its puzzle's segments. Adding, turning, removing, moving and cutting back each do just that, and leave the other segments as they were. Unjam keeps the longest start of the chain that isn't jammed.
 - **A search's answers.** A chain that it finds does close, and uses only the set's segments. No shorter one closes, unless its tail passes 64 teeth, which takes at least 44 segments. It says "can never close" only if no chain of any length does.
@@ -59,13 +60,14 @@ These are only tested:
 - What the page draws and says. The status line, the teeth, the outlines, the jam's mark and the slider's height are compared with a plain model at each step of all twelve solutions, and after each of 30 random moves on each of 14 sets. The slider is watched as it climbs, to see that it's never drawn past a mismatch.
 - That the buttons make the right edits, and selecting, undo, redo and reloading, by those same random moves, in one tab and shared between two. Keys, dragging and addresses have only fixed examples.
 - That each of the workshop's controls changes just its own part of a design, and that Undo and Redo go through every design, by random clicks.
+- That the status line's teeth are whole, fill its row and move no button, for tails of up to 56 in six windows, and for one tail at 57 widths. Opening the whole tail has only fixed examples.
 - That the tray's buttons are all one size, with each segment next to its turned self, for one to five segments in 48 windows from 360 wide upward. With up to three segments, Turn and Remove show at 360 by 640.
 - That Workshop in the top bar follows that link, with saved settings that are damaged at random.
 
 The sounds aren't tested, beyond the switch that turns them off.
 
     stet prove --thorough
-    stet test --thorough --scripts    # many of the page's tests need Chromium
+    stet test --thorough --scripts    # most of the page's tests need Chromium, which measures the tail's row
 
 ## The code
 
@@ -75,7 +77,7 @@ It's all in site/src, with each file's tests and styles beside it. model.tests h
 |-|-|
 | The rules | segment, zipper, tail, search, hint, puzzle |
 | What the search's limits mean, for its claims | reach |
-| Other plain code | board, sketch, notation, progress, screen, geometry, camera, words, commands |
+| Other plain code | board, sketch, notation, progress, screen, geometry, camera, row, words, commands |
 | State | game, designs, motion, saved, sound |
 | Views | app, frame, play, stage, tape, teeth, tray, status, aids, strip, shelf, help, workshop, bench |
 

@@ -25,8 +25,6 @@ test "every supplied puzzle can be played to the end" {
   garment = each(Garment.all)
   tab = open_tab("/?puzzle={garment.name}")
   expect tab.texts(css("h1")) == ["No. {Int(garment) + 1} {garment.title}"]
-
-  // Without sound, the test can stay in the simulated browser, which is much quicker.
   tab.click("Turn the sound off")
   add_chain(tab, garment.solution)
   expect tab.is_visible("Zipped!") and tab.is_visible("★ Shortest known")

@@ -3,12 +3,12 @@ import random
 import test_tabs { BrowserTab, css, open_tab, wait }
 import ./model { Game, Tapes, letters_of, shape_name }
 import ./reading {
-  Mark, add_chain, hidden_teeth, listed_chain, marks, piece_name, place, row_of_teeth, slider_height,
+  Mark, add_chain, hidden_teeth, listed_chain, marks, piece_name, place, row_of_teeth,
+  slider_height,
 }
 
 with test_tabs
 
-// Without sound, a test can stay in the simulated browser.
 fn open_quietly(address: Str) -> BrowserTab {
   tab = open_tab(address)
   tab.click("Turn the sound off")
@@ -146,8 +146,6 @@ fn take_step(tab: BrowserTab, edit game: Game, edit rng: random.Rng) {
     }
     :select => if has_chain {
       at = rng.below(game.chain.size)
-
-      // A click might begin a drag, which would move the test to Chromium.
       tab.press_in("Segment {at + 1}: {piece_name(game.chain[at..at + 1])}", "enter")
       game.selected = if game.selected == at { none } else { at }
     }

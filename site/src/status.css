@@ -9,11 +9,28 @@
   border-radius: 0.7rem;
 }
 
-[role="status"] { display: grid; min-width: 0; gap: 0.1rem; line-height: 1.5rem; }
+[role="status"] { display: grid; flex: 1; grid-template-columns: minmax(0, 1fr); min-width: 0; gap: 0.1rem; line-height: 1.5rem; }
 [role="status"] > span { font-size: 0.875rem; color: var(--muted-foreground); }
 .reading > :global(:is(a, button)) { flex: none; }
 .jammed { border-color: #d33; background: #dd333318; }
 .closed { border-color: #2e9460; background: #2e94601c; }
+
+.tail { display: flex; justify-content: space-between; gap: 2px; height: 1.5rem; }
+
+.more {
+  flex: none;
+  width: calc(var(--places) * (0.8rem + 2px) - 2px);
+  height: 100%;
+  min-height: 0;
+  padding: 0;
+  font-size: 0.75rem;
+  white-space: nowrap;
+}
+
+.whole-tail { width: min(30rem, 100vw - 1.5rem); max-width: none; }
+header { display: flex; flex-wrap: nowrap; align-items: start; justify-content: space-between; gap: 0.6rem; }
+header button { flex: none; }
+h2 { margin: 0; font-size: 1.15rem; }
 
 @media (max-width: 52rem), (max-height: 32rem) {
   .reading { min-height: 3.6rem; padding-block: 0.15rem; }

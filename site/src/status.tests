@@ -1,7 +1,19 @@
-import test_tabs { BrowserTab, css, open_tab }
-import ./reading { add_chain, hidden_teeth }
+import test_tabs { BrowserTab, css, open_blank_tab, open_tab, wait }
+import ./reading { add_chain, hidden_teeth, listed_chain, row_of_teeth }
+import ./model { shape_name }
 
 with test_tabs
+
+test "a short tail is counted and shown whole" {
+  (address, chain, headline, tail) = each(
+    ("/?puzzle=hoodie", "BABa", "The right tape needs 4 teeth", "rsrs"),
+    ("/?set=r-rd", "A", "The left tape needs 1 tooth", "d"),
+  )
+  tab = open_tab(address)
+  add_chain(tab, chain)
+  expect tab.is_visible(headline) and row_of_teeth(tab, ".reading") == tail
+  expect tab.count(css(".reading button")) == 0
+}
 
 test "Parka's long tail is counted, and the status line owns up to the teeth that don't fit" {
   tab = open_tab("/?puzzle=parka")
@@ -13,6 +25,87 @@ test "Parka's long tail is counted, and the status line owns up to the teeth tha
     expect tab.is_visible("The left tape needs 31 teeth")
     expect tab.is_visible("+{31 - tab.count(css(".reading .teeth > svg"))} more")
   }
+}
+
+test "the whole tail is opened, read and put away by the keyboard alone" {
+  tail = "rdrrdrrdsdssdsdrrdsdsdrrdsdssds"
+  tab = open_tab("/?puzzle=parka")
+  for code in "baabCCbaababaa".chars {
+    tab.press(if code is 'a'..='z' { "shift+{code}" } else { "{code}".lower_ascii() })
+  }
+
+  // The top bar's four controls come first.
+  for _ in 0..5 { tab.press("tab") }
+  for (open, close) in [("enter", "escape"), ("space", "enter")] {
+    expect tab.is_focused(css(".more")) and tab.count(css("dialog")) == 0
+    tab.press(open)
+    expect row_of_teeth(tab, "dialog") == tail
+    expect tab.name_of(css("dialog .teeth")) == tail.bytes.map(shape_name).join(", ")
+    for key in ["a", "t", "backspace", close] { tab.press(key) }
+  }
+
+  expect tab.count(css("dialog")) == 0 and listed_chain(tab) == "baabCCbaababaa"
+}
+
+// The last tooth has to be in the dialog's box, and that in the window.
+fn expect_end_in_view(tab: BrowserTab, window_height: F64) {
+  sheet = tab.bounding_box(css("dialog"))
+  last = tab.bounding_box(css("dialog .teeth > :last-child"))
+  expect sheet.y <= last.y and last.y + last.height <= sheet.y + sheet.height <= window_height
+  expect not tab.overflows_horizontally(css("dialog"))
+}
+
+test "a finger opens a tail of 120 on a phone, and the control goes once the tail is short" {
+  set_time_limit(120s)
+  tab = open_blank_tab()
+  tab.add_touch_screen()
+  tab.resize(360, 640)
+  tab.visit("/?set=r-rrrr")
+  tab.tap("Add A")
+  tray = tab.bounding_box(css(".tray"))
+  add_chain(tab, "A".repeat(39))
+  expect tab.is_visible("The left tape needs 120 teeth") and tab.bounding_box(css(".tray")) == tray
+  expect_row(tab, 120, 12.8)
+
+  tab.tap(css(".more"))
+  expect row_of_teeth(tab, "dialog") == "r".repeat(120)
+  teeth = tab.bounding_boxes(css("dialog .teeth > svg"))
+  for at in 1..120 {
+    expect (teeth[at - 1].y, teeth[at - 1].x) < (teeth[at].y, teeth[at].x)
+  }
+
+  expect_end_in_view(tab, 640.0)
+  tab.tap("Close")
+
+  add_chain(tab, "a".repeat(39))
+  expect tab.is_visible("The left tape needs 3 teeth") and tab.count(css(".more")) == 0
+}
+
+test "a whole tail that's taller than the window scrolls, by the wheel or by a key" {
+  set_time_limit(120s)
+  tab = open_tab("/?set=r-rrrr")
+  tab.resize(568, 320)
+  for _ in 0..60 { tab.press("a") }
+  tab.click(css(".more"))
+  expect tab.bounding_box(css("dialog .teeth")).height > 320.0
+  if each(true, false) { tab.scroll_by(css("dialog"), 0.0, 1000.0) } else { tab.press("end") }
+  wait(1s)
+  expect_end_in_view(tab, 320.0)
+}
+
+test "the whole tail follows another tab's chain, and stays away once there's been no tail" {
+  set_time_limit(120s)
+  tab = open_tab("/?set=r-rrrr.r-ds")
+  add_chain(tab, "A".repeat(10))
+  tab.click(css(".more"))
+  other = open_tab("/?set=r-rrrr.r-ds")
+  add_chain(other, "B")
+  expect row_of_teeth(tab, "dialog") == "{"r".repeat(29)}ds"
+  expect tab.texts(css("dialog h2")) == ["The left tape needs 31 teeth"]
+  other.click("Start over")
+  expect tab.count(css("dialog")) == 0
+  other.click("Undo")
+  expect tab.is_visible(css(".more")) and tab.count(css("dialog")) == 0
 }
 
 // Every tooth is either whole and large enough to read, or counted as hidden, and none is hidden

@@ -26,6 +26,7 @@
   dominant-baseline: central;
 }
 
-/* A long row shrinks and then scrolls, since wrapping would move what's below it. */
-.teeth { display: flex; gap: 2px; overflow-x: auto; scrollbar-width: none; }
+/* A long row shrinks, unless it wraps. row.stet goes by these sizes to say how many teeth fit. */
+.teeth { display: flex; gap: 2px; min-width: 0; overflow-x: clip; }
+.wraps { flex-wrap: wrap; row-gap: 0.5rem; }
 .teeth svg { width: 1.5rem; min-width: 0.8rem; height: 1.5rem; }

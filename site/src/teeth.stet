@@ -34,10 +34,11 @@ pub view Letter(piece: Segment, x: F64, y: F64) {
   </text>
 }
 
-// Teeth in a line of text, first to last.
-pub view Row(teeth: [Tooth]) {
-  <span class="teeth" role="img" aria-label={words.teeth_names(teeth)}>
-    for i, tooth in teeth key i {
+// Teeth in a line of text, first to last. Only the first `shown` are drawn, but a screen reader
+// gets them all.
+pub view Row(teeth: [Tooth], shown: Size, wraps: Bool = false) {
+  <span class="teeth" class.wraps={wraps} role="img" aria-label={words.teeth_names(teeth)}>
+    for i, tooth in teeth[..shown] key i {
       <svg viewBox="-12 -12 24 24"><Head tooth={tooth}/></svg>
     }
   </span>

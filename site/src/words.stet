@@ -24,7 +24,8 @@ pub fn headline(state: State, slider: Int) -> Text {
 
   match state {
     :empty => "Pick a segment to begin."
-    :open(behind, _) => "The {behind.name} tape needs"
+    :open(behind, [_]) => "The {behind.name} tape needs 1 tooth"
+    :open(behind, tail) => "The {behind.name} tape needs {tail.size} teeth"
     :jammed(_, _) => "Jammed at tooth {slider + 1}"
     :closed => "Zipped!"
   }
