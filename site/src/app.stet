@@ -8,10 +8,13 @@ import ./puzzle { Garment, Puzzle }
 import ./saved
 import ./screen { Screen }
 import ./segment { Segment }
+import ./speaker { Speaker, WebAudio }
 import ./workshop { Workshop }
 
 // Screens differ only in the query, so the site works in any folder of any host.
 const config = site.Config { base: "./" }
+
+with Speaker = WebAudio {}
 
 view Page() {
   // This is chosen once, so that closing a zipper doesn't whisk it away.

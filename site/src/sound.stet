@@ -1,14 +1,11 @@
 // The zipper's sounds. Each shape has its own note, so a chain plays a tune as the slider climbs.
-import browser
 import ./saved
 import ./segment { Tooth }
-
-// A browser allows sound only after a click or a key press, so this is made at the first of those.
-var audio: AudioContext? = none
+import ./speaker { Speaker }
 
 pub fn wake() {
   if saved.settings.is_muted { return }
-  if @audio is none and window.supports("AudioContext") { @audio = AudioContext() }
+  Speaker.wake()
 }
 
 table pitch(tooth: Tooth) -> F64 {
@@ -29,14 +26,5 @@ pub fn fanfare() {
 
 fn pluck(frequency: F64, seconds: F64, delay: F64 = 0.0, volume: F64 = 0.07) {
   if saved.settings.is_muted { return }
-  context = @audio else return
-  start = context.current_time + delay
-  tone = OscillatorNode(context, frequency: frequency, type: :triangle)
-  fade = GainNode(context)
-  fade.gain.set_value_at_time(volume, start)
-  fade.gain.exponential_ramp_to_value_at_time(0.001, start + seconds)
-  tone.connect(fade)
-  fade.connect(context.destination)
-  tone.start(start)
-  tone.stop(start + seconds)
+  Speaker.play(frequency, seconds, delay, volume)
 }

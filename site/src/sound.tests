@@ -1,0 +1,60 @@
+import test_tabs { open_tab, wait }
+import ./reading { add_chain }
+
+// A tooth's note goes by its shape's first letter, and the fanfare's four by their order.
+fn note_name(frequency: F64, seconds: F64) -> Text {
+  notes = [
+    ("s", 523.25, 0.12),
+    ("r", 659.25, 0.12),
+    ("d", 783.99, 0.12),
+    ("!", 110.0, 0.25),
+    ("1", 523.25, 0.7),
+    ("2", 659.25, 0.7),
+    ("3", 783.99, 0.7),
+    ("4", 1046.5, 0.7),
+  ]
+
+  notes.first_where(note => (note.1, note.2) == (frequency, seconds))?.0 else "?"
+}
+
+// Like a browser, it's silent until it's woken.
+shared type Ear { is_awake: Bool = false, notes: List<(Moment, Text)> = [] }
+
+Ear is Speaker {
+  fn wake(edit self) { @is_awake = true }
+
+  fn play(edit self, frequency: F64, seconds: F64, delay: F64, volume: F64) {
+    start = Clock.now() + Duration.from_ms((delay * 1000.0).to_int() else 0)
+    if @is_awake and volume > 0.0 { @notes.push((start, note_name(frequency, seconds))) }
+  }
+}
+
+with test_tabs, Speaker = Ear {}
+
+// The notes that start from now on, while the steps are taken and until all has gone quiet.
+fn heard(steps: fn()) -> Text {
+  wait(1ms)
+  from = Clock.now()
+  steps()
+  wait(3s)
+  Speaker.notes
+    .filter(note => note.0 >= from)
+    .sorted_by(note => note.0)
+    .map(note => note.1)
+    .join("")
+}
+
+test "once the sound is turned off, no note starts" {
+  tab = open_tab("/")
+  expect heard(() => add_chain(tab, "A")) == "s"
+  tab.click("Turn the sound off")
+  expect heard(() => add_chain(tab, "B")) == "" and tab.is_visible("Zipped!")
+}
+
+test "a jam plays the low note, and only closing plays the fanfare" {
+  tab = open_tab("/")
+  expect heard(() => add_chain(tab, "A")) == "s"
+  expect heard(() => add_chain(tab, "A")) == "!" and tab.is_visible("Jammed at tooth 2")
+  expect heard(() => tab.click("Unjam")) == ""
+  expect heard(() => add_chain(tab, "B")) == "rdr1234" and tab.is_visible("Zipped!")
+}
