@@ -58,3 +58,11 @@ test "a jam plays the low note, and only closing plays the fanfare" {
   expect heard(() => tab.click("Unjam")) == ""
   expect heard(() => add_chain(tab, "B")) == "rdr1234" and tab.is_visible("Zipped!")
 }
+
+test "turning the sound off just after the zipper closes keeps the fanfare from starting" {
+  tab = open_tab("/")
+  add_chain(tab, "AB")
+  wait(300ms)
+  tab.click("Turn the sound off")
+  expect heard(() => {}) == ""
+}
