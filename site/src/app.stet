@@ -8,6 +8,7 @@ import ./puzzle { Garment, Puzzle }
 import ./saved
 import ./screen { Screen }
 import ./segment { Segment }
+import ./sound
 import ./speaker { Speaker, WebAudio }
 import ./workshop { Workshop }
 
@@ -15,6 +16,9 @@ import ./workshop { Workshop }
 const config = site.Config { base: "./" }
 
 with Speaker = WebAudio {}
+
+// Every note has to get past the switch. package.stet leaves no other way to make a noise.
+claim never uses Speaker.play except [sound.pluck]
 
 view Page() {
   // This is chosen once, so that closing a zipper doesn't whisk it away.

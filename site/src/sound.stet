@@ -3,8 +3,10 @@ import ./saved
 import ./segment { Tooth }
 import ./speaker { Speaker }
 
+fn is_muted() -> Bool { saved.settings.is_muted }
+
 pub fn wake() {
-  if saved.settings.is_muted { return }
+  if is_muted() { return }
   Speaker.wake()
 }
 
@@ -25,6 +27,9 @@ pub fn fanfare() {
 }
 
 fn pluck(frequency: F64, seconds: F64, delay: F64 = 0.0, volume: F64 = 0.07) {
-  if saved.settings.is_muted { return }
+  // Nothing starts to sound while the sound is off.
+  claim before Speaker.play(_, _, wait, _) { wait == 0.0 and last is_muted() returned false }
+
+  if is_muted() { return }
   Speaker.play(frequency, seconds, delay, volume)
 }

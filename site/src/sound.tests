@@ -1,3 +1,4 @@
+import random
 import test_tabs { open_tab, wait }
 import ./reading { add_chain }
 
@@ -65,4 +66,20 @@ test "turning the sound off just after the zipper closes keeps the fanfare from 
   wait(300ms)
   tab.click("Turn the sound off")
   expect heard(() => {}) == ""
+}
+
+// Either tab may work the switch, and the pauses let that fall in the middle of any tune.
+test "whenever the sound is turned off, nothing starts until it's on again" {
+  set_time_limit(120s)
+  var rng = random.new(each(0..4))
+  tabs = [open_tab("/"), open_tab("/?puzzle=jeans")]
+  for _ in 0..12 {
+    if tabs[0].is_enabled("Start over") { tabs[0].click("Start over") }
+    add_chain(tabs[0], ["A", "AA", "AB", "ba"][rng.below(4)])
+    wait(Duration.from_ms(rng.below(1000)))
+    tabs[rng.below(2)].click("Turn the sound off")
+    key = ["a", "b", "t", "backspace", "ctrl+z"][rng.below(5)]
+    expect heard(() => tabs[0].press(key)) == ""
+    tabs[rng.below(2)].click("Turn the sound on")
+  }
 }
