@@ -41,9 +41,10 @@ These are proved, for every chain and set:
 - **Bests.** Whatever text was saved, a best is the length of a chain that closes that puzzle. Recording a chain keeps it as the draft, makes it the best just when it closes and is shorter than any best so far, and leaves other puzzles alone. So no best gets worse.
 - **Notation.** A set or a chain that's written for a link or for saving reads back the same.
 - **The workshop's link.** Whatever text was saved as the design, the design that's chosen for the top bar's link is one that opens a workshop. It's the saved one whenever that can be read.
+- **Silence.** Every note is played through one function, which starts it only if the sound is on at that moment. A note that has already begun dies away by itself.
 - **Words.** The heading, a hint and the workshop's title are worded as "can never close" or "Undecided" only when that's the answer they were given, and the status line as "Zipped!" just when the zipper is closed. The workshop says that there may be no chain only of an undecided set that you haven't closed.
 
-The proofs stop at the plain functions. They don't say that a button calls the right one, that a view shows its answer, or that the browser keeps what's saved. Nor do they cover a call that panics or never ends.
+Apart from that rule of silence, the proofs stop at the plain functions. They don't say that a button calls the right one, that a view shows its answer, or that the browser keeps what's saved. Nor do they cover a call that panics or never ends.
 
 These are checked as the page runs, and panic if they fail:
 
@@ -63,8 +64,9 @@ These are only tested:
 - That the status line's teeth are whole, fill its row and move no button, for tails of up to 56 in six windows, and for one tail at 57 widths. Opening the whole tail has only fixed examples.
 - That the tray's buttons are all one size, with each segment next to its turned self, for one to five segments in 48 windows from 360 wide upward. With up to three segments, Turn and Remove show at 360 by 640.
 - That Workshop in the top bar follows that link, with saved settings that are damaged at random.
+- That a jam plays the low note and only closing plays the fanfare, and that the switch brings silence, at random moments and from either of two tabs.
 
-The sounds aren't tested, beyond the switch that turns them off.
+The tests listen to a fake speaker, so none hears what the browser's own audio makes of a note.
 
     stet prove --thorough
     stet test --thorough --scripts    # most of the page's tests need Chromium, which measures the tail's row
@@ -78,7 +80,7 @@ It's all in site/src, with each file's tests and styles beside it. model.tests h
 | The rules | segment, zipper, tail, search, hint, puzzle |
 | What the search's limits mean, for its claims | reach |
 | Other plain code | board, sketch, notation, progress, screen, geometry, camera, row, words, commands |
-| State | game, designs, motion, saved, sound |
+| State | game, designs, motion, saved, sound, speaker |
 | Views | app, frame, play, stage, tape, teeth, tray, status, aids, strip, shelf, help, workshop, bench |
 
 The page uses Stet's look, icons, dialog, toasts, tooltips and shortcuts, with extra/sortable for the chain, and extra/undo for its history and the workshop's. It leaves out extra/zoomable, which pans over a fixed picture: here the view has to follow the slider by itself, and only the rows in view are drawn. It leaves out widgets/tabs too, since each screen has an address of its own.

@@ -20,16 +20,21 @@ pub fn tooth(passed: Tooth) { pluck(pitch(passed), seconds: 0.12) }
 
 pub fn jam() { pluck(110.0, seconds: 0.25, volume: 0.25) }
 
-pub fn fanfare() {
-  for i, frequency in [523.25, 659.25, 783.99, 1046.5] {
-    pluck(frequency, seconds: 0.7, delay: 0.7 + 0.08 * F64(i))
+// Each note waits here and not in the browser, so that the switch can still stop it.
+pub action fanfare() {
+  overlap if running
+
+  await sleep(700ms)
+  for frequency in [523.25, 659.25, 783.99, 1046.5] {
+    pluck(frequency, seconds: 0.7)
+    await sleep(80ms)
   }
 }
 
-fn pluck(frequency: F64, seconds: F64, delay: F64 = 0.0, volume: F64 = 0.07) {
+fn pluck(frequency: F64, seconds: F64, volume: F64 = 0.07) {
   // Nothing starts to sound while the sound is off.
-  claim before Speaker.play(_, _, wait, _) { wait == 0.0 and last is_muted() returned false }
+  claim before Speaker.play { last is_muted() returned false }
 
   if is_muted() { return }
-  Speaker.play(frequency, seconds, delay, volume)
+  Speaker.play(frequency, seconds, volume)
 }

@@ -24,9 +24,8 @@ shared type Ear { is_awake: Bool = false, notes: List<(Moment, Text)> = [] }
 Ear is Speaker {
   fn wake(edit self) { @is_awake = true }
 
-  fn play(edit self, frequency: F64, seconds: F64, delay: F64, volume: F64) {
-    start = Clock.now() + Duration.from_ms((delay * 1000.0).to_int() else 0)
-    if @is_awake and volume > 0.0 { @notes.push((start, note_name(frequency, seconds))) }
+  fn play(edit self, frequency: F64, seconds: F64, volume: F64) {
+    if @is_awake and volume > 0.0 { @notes.push((Clock.now(), note_name(frequency, seconds))) }
   }
 }
 
@@ -38,11 +37,7 @@ fn heard(steps: fn()) -> Text {
   from = Clock.now()
   steps()
   wait(3s)
-  Speaker.notes
-    .filter(note => note.0 >= from)
-    .sorted_by(note => note.0)
-    .map(note => note.1)
-    .join("")
+  Speaker.notes.filter(note => note.0 >= from).map(note => note.1).join("")
 }
 
 test "once the sound is turned off, no note starts" {

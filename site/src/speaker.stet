@@ -3,7 +3,9 @@ import browser
 
 pub port Speaker {
   wake()
-  play(frequency: F64, seconds: F64, delay: F64, volume: F64)
+
+  // The note starts at once.
+  play(frequency: F64, seconds: F64, volume: F64)
 }
 
 // A browser allows sound only after a click or a key press, so this is made at the first of those.
@@ -16,9 +18,9 @@ pub WebAudio is Speaker {
     if speaker.audio is none and window.supports("AudioContext") { speaker.audio = AudioContext() }
   }
 
-  fn play(self, frequency: F64, seconds: F64, delay: F64, volume: F64) {
+  fn play(self, frequency: F64, seconds: F64, volume: F64) {
     context = speaker.audio else return
-    start = context.current_time + delay
+    start = context.current_time
     tone = OscillatorNode(context, frequency: frequency, type: :triangle)
     fade = GainNode(context)
     fade.gain.set_value_at_time(volume, start)
