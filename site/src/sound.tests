@@ -78,3 +78,10 @@ test "whenever the sound is turned off, nothing starts until it's on again" {
     tabs[rng.below(2)].click("Turn the sound on")
   }
 }
+
+test "a slider that jumps, for someone who has asked for less motion, still plays each pair" {
+  tab = open_tab("/")
+  tab.set_reduced_motion(true)
+  expect heard(() => add_chain(tab, "A")) == "s"
+  expect heard(() => add_chain(tab, "B")) == "rdr1234"
+}
