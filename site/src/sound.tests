@@ -1,5 +1,7 @@
 import random
 import test_tabs { open_tab, wait }
+import ./model { Tapes }
+import ./puzzle { Garment }
 import ./reading { add_chain }
 
 // A tooth's note goes by its shape's first letter, and the fanfare's four by their order.
@@ -84,4 +86,20 @@ test "a slider that jumps, for someone who has asked for less motion, still play
   tab.set_reduced_motion(true)
   expect heard(() => add_chain(tab, "A")) == "s"
   expect heard(() => add_chain(tab, "B")) == "rdr1234"
+}
+
+// Undo brings back the whole chain at once, so the slider starts up it at its fastest.
+test "however fast the slider climbs, each pair is played once and in order" {
+  set_time_limit(120s)
+  garment = each(Garment.jeans, :parka, :circus)
+  (frame_rate, jumps) = each((60, false), (20, false), (60, true))
+  tab = open_tab("/?puzzle={garment.name}")
+  tab.set_frame_rate(frame_rate)
+  tab.set_reduced_motion(jumps)
+  chain = garment.solution[..garment.solution.size - 1]
+  tapes = Tapes(garment.set, chain)
+  tune = tapes.left[..tapes.joined()]
+  expect heard(() => add_chain(tab, chain)) == tune
+  expect heard(() => tab.click("Start over")) == ""
+  expect heard(() => tab.click("Undo")) == tune
 }
