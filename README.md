@@ -14,6 +14,7 @@ It's written in Stet, and needs Node 22.15 or later to build. Stet's pages are e
 - **Turn** and **Remove** act on the last segment, or on the one whose letter you've clicked. Drag a letter to move it.
 - **Hint** names a next segment, or says how many to take back.
 - The **Workshop** searches a set as you design it, and **Surprise me** invents one that closes. A set has up to five segments, with one to four teeth on a tape. Its **Undo** brings back any design that was replaced, until the page is reloaded. A saved design that can't be read gives way to the one that a newcomer gets.
+- With the sound on, each pair that the slider climbs past plays its shape's note, a jam plays a low note, and closing plays a fanfare. On the way down, the slider plays the pair that it comes to.
 
 Your chains and best results are kept in the browser. Two tabs on the same puzzle show the same chain, and Undo in either can take back what the other did.
 
@@ -64,6 +65,7 @@ These are only tested:
 - That the status line's teeth are whole, fill its row and move no button, for tails of up to 56 in six windows, and for one tail at 57 widths. Opening the whole tail has only fixed examples.
 - That the tray's buttons are all one size, with each segment next to its turned self, for one to five segments in 48 windows from 360 wide upward. With up to three segments, Turn and Remove show at 360 by 640.
 - That Workshop in the top bar follows that link, with saved settings that are damaged at random.
+- That each pair that the slider climbs past plays its shape's note, once and in order, even when the slider jumps.
 - That a jam plays the low note and only closing plays the fanfare, and that the switch brings silence, at random moments and from either of two tabs.
 
 The tests listen to a fake speaker, so none hears what the browser's own audio makes of a note.

@@ -62,10 +62,15 @@ pub helper motion(zipper: Zipper, selection: Stretch?) {
 
   live teeth_passed = @height.floor().to_int_clamped(0, zipper.slider)
 
+  // The slider may pass many pairs in one frame. Their notes follow in turn, and hurry to catch up.
   task click_past_teeth {
-    restart on @teeth_passed
-
-    if @teeth_passed > 0 { sound.tooth(zipper.left[@teeth_passed - 1]) }
+    var played = 0
+    loop {
+      await until played != @teeth_passed
+      played = min(played + 1, @teeth_passed)
+      if played > 0 { sound.tooth(zipper.left[played - 1]) }
+      if played < @teeth_passed { await sleep(150ms / (@teeth_passed - played + 1)) }
+    }
   }
 
   task follow_window {
