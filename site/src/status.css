@@ -23,6 +23,7 @@
   height: 100%;
   min-height: 0;
   padding: 0;
+  outline-offset: -1px;
   font-size: 0.75rem;
   white-space: nowrap;
 }
