@@ -42,7 +42,7 @@ These are proved, for every chain and set:
 - **Bests.** Whatever text was saved, a best is the length of a chain that closes that puzzle. Recording a chain keeps it as the draft, makes it the best just when it closes and is shorter than any best so far, and leaves other puzzles alone. So no best gets worse.
 - **Notation.** A set or a chain that's written for a link or for saving reads back the same.
 - **The workshop's link.** Whatever text was saved as the design, the design that's chosen for the top bar's link is one that opens a workshop. It's the saved one whenever that can be read.
-- **Silence.** Every note is played through one function, which starts it only if the sound is on at that moment. A note that has already begun dies away by itself.
+- **Silence.** Every note is played through one function, which asks whether the sound is on at that moment, and starts it only if so. That the answer follows the switch is only tested. A note that has already begun dies away by itself.
 - **Words.** The heading, a hint and the workshop's title are worded as "can never close" or "Undecided" only when that's the answer they were given, and the status line as "Zipped!" just when the zipper is closed. The workshop says that there may be no chain only of an undecided set that you haven't closed.
 
 Apart from that rule of silence, the proofs stop at the plain functions. They don't say that a button calls the right one, that a view shows its answer, or that the browser keeps what's saved. Nor do they cover a call that panics or never ends.
