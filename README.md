@@ -18,10 +18,26 @@ It's written in Stet, and needs Node 22.15 or later to build. Stet's pages are e
 
 Your chains and best results are kept in the browser. Two tabs on the same puzzle show the same chain, and Undo in either can take back what the other did.
 
+### From both ends
+
+- A chain has a bottom half, which grows up, and a top half, which grows down from the top stop. **Bottom** and **Top** (key S) choose your end. The picture, the status line, the tray and the tools are for the half that you're at, whose last segment is the one next to the gap. At the top, teeth are matched downward, and segments are drawn and named as they'll lie in the finished zipper.
+- The list of letters has both halves in finished order, with the gap marked. Clicking a letter goes to its end, and dragging stays within a half. A turned letter is upside down, and has a small arrow too.
+- **The aim,** under the status line, is the tail that would meet the other half, read from your end. If that half is jammed, it says so instead.
+- **Closing.** After an edit, the halves become one chain if the bottom followed by the top closes. Failing that, if the half that you're at closes by itself, it becomes the chain and the other is dropped. Either is a win, which leaves you at the bottom with the top empty. Top and Mirror are disabled while it's closed.
+- **Join** is offered whenever a start of the bottom and an ending of the top would close, with at least one segment from each. It takes the shortest such chain, on a tie the one with more of the bottom, and drops the rest.
+- **Mirror** (key M) replaces the other half with this one, turned end for end. It's disabled while this half is empty.
+- **Hint** is for the half that you're at. But if one segment would make the two halves close, it names the first such in the tray. Switching ends puts a hint away.
+- There's one history. An edit and the closing that it causes are one step, and so are Join and **Start over**, which empties both halves. Switching ends isn't a step. Undo and Redo take you to the end where the step was made, unless that leaves the zipper closed.
+- Both halves are saved, and shared between tabs. Each tab keeps its own end, and opens at the bottom.
+
 ## Where the brief was open
 
 - **End for end** is half a turn on the table, so it swaps the tapes as well as reversing the teeth.
 - **A search runs out** on a homemade set when it has tried 20,000 tails, or when it finds nothing after passing over a tail of more than 64 teeth. Both are reported as undecided. If it has tried every tail that the set can ever have, it says that the set can never close. A hint searches in the same way from your chain, for 3,000 tails, and then from each shorter start of it. On a chain of 50 that has strayed, that takes about half a second.
+- **Dragging a letter** of the other half takes you to its end, as clicking it does.
+- **A Mirror that changes nothing** isn't a step.
+- **Another tab's step** was made at the end where that tab was, so undoing it takes you there. If it closes the zipper, you go to the bottom.
+- **A hint at the bottom, with the top empty,** is the one that it has always been, even where an earlier segment in the tray would close the zipper too.
 
 ## The rules, and how they're kept
 
