@@ -39,6 +39,14 @@ pub proof fn turning_twice_changes_nothing(segment: Segment) {
   claim segment.turned().turned() == segment
 }
 
+// A whole chain, turned end for end.
+pub fn mirrored(chain: [Segment]) -> List<Segment> {
+  claim result.size == chain.size
+  claim every at, piece in result { piece == chain[chain.size - 1 - at].turned() }
+
+  chain.reversed().map(piece => piece.turned())
+}
+
 pub fn Segment.run(self, side: Side) -> [Tooth] {
   if side == :left { @left } else { @right }
 }

@@ -51,6 +51,17 @@ pub fn Zipper.new(chain: [Segment]) -> Zipper {
   Zipper { left, right, slider }
 }
 
+// The chain as a second slider meets it, on its way down from the top stop.
+pub fn Zipper.from_top(chain: [Segment]) -> Zipper {
+  claim result.left == left_teeth(chain).reversed()
+  claim result.right == right_teeth(chain).reversed()
+
+  left = chain.flat_map(segment => segment.left).reversed()
+  right = chain.flat_map(segment => segment.right).reversed()
+  slider = count_agreeing(left, right)
+  Zipper { left, right, slider }
+}
+
 pub fn Zipper.teeth(self, side: Side) -> [Tooth] {
   if side == :left { @left } else { @right }
 }

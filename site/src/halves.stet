@@ -1,0 +1,55 @@
+// A chain that's being built from both ends, and when its halves become one.
+import ./segment { Segment, mirrored }
+import ./zipper { Zipper, closes, is_solution }
+
+pub type End = bottom | top
+
+pub fn End.other(self) -> End {
+  if self == :bottom { :top } else { :bottom }
+}
+
+// The top of a zipper is the bottom of the same zipper turned end for end. So whatever is worked
+// out for a chain that grows upward serves for the top too, with each piece turned.
+pub fn End.facing(self, piece: Segment) -> Segment {
+  if self == :top { piece.turned() } else { piece }
+}
+
+// Both are in finished order, from the bottom up, so the gap comes after one and before the other.
+pub data Halves { bottom: List<Segment> = [], top: List<Segment> = [] }
+
+pub fn Halves.half(self, end: End) -> [Segment] {
+  if end == :bottom { @bottom } else { @top }
+}
+
+// A half as a chain that grows upward. See `End.facing`.
+pub fn Halves.seen_from(self, end: End) -> List<Segment> {
+  if end == :bottom { @bottom } else { mirrored(@top) }
+}
+
+// A half's teeth, from its own stop toward the gap.
+pub fn Halves.zipper(self, end: End) -> Zipper {
+  if end == :bottom { Zipper(@bottom) } else { Zipper.from_top(@top) }
+}
+
+// What the halves become after an edit at this end.
+pub fn Halves.settled(self, end: End) -> Halves {
+  claim result
+    == if is_solution(@bottom + @top) {
+      Halves { bottom: @bottom + @top }
+    } else if is_solution(@half(end)) {
+      Halves { bottom: @half(end) }
+    } else {
+      self
+    }
+
+  // Nothing of the player's is ever moved or dropped, except to win.
+  claim result == self or (is_solution(result.bottom) and result.top.is_empty())
+
+  // Without a top half, there's nothing to settle.
+  claim if @top.is_empty() { result == self }
+
+  whole = @bottom + @top
+  if closes(whole) { return Halves { bottom: whole } }
+  if closes(@half(end)) { return Halves { bottom: @half(end) } }
+  self
+}
