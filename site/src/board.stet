@@ -1,19 +1,29 @@
 // The chain that the player is building, and the ways to change it.
+import ./halves { End, Halves }
 import ./segment { Segment, both_ways }
 import ./tail { is_made_of }
+import ./zipper { closes }
 
 // A copy of a segment. Its id stays with it when it's turned or moved.
 pub data Link { key id: Int, piece: Segment }
 
+// A position counts through both halves, from the bottom up.
 pub type Change =
   | add(Segment)
   | turn(at: Size)
   | remove(at: Size)
   | move(from: Size, to: Size)
-  | keep(count: Size)
+  // Keeps this many of the bottom's first segments, and of the top's last.
+  | keep(first: Size, last: Size)
 
-// `segments` is the puzzle's set.
-pub type Board { segments: List<Segment>, pub readonly links: List<Link> = [], next_id: Int = 0 }
+// `segments` is the puzzle's set. The links before `gap` are the bottom half, and the rest the top.
+pub type Board {
+  segments: List<Segment>,
+  pub readonly links: List<Link> = [],
+  pub readonly gap: Size = 0,
+  next_id: Int = 0,
+}
+  claim @gap <= @links.size
   // However it's edited, a chain holds only the puzzle's own segments.
   claim every link in @links { both_ways(@segments).has(link.piece) }
   // No two links share an id, so picking out one never picks out another.
@@ -22,12 +32,18 @@ pub type Board { segments: List<Segment>, pub readonly links: List<Link> = [], n
     every earlier in 0..later { @links[earlier].id != @links[later].id }
   }
 
-pub fn Board.new(segments: [Segment], chain: [Segment]) -> Board {
-  claim result.segments == segments and result.chain() == chain
+pub fn Board.new(segments: [Segment], halves: Halves) -> Board {
+  claim result.segments == segments and result.halves() == halves
 
   var board = Board { segments }
-  for piece in chain { board.apply(:add(piece)) }
+  chain = halves.bottom + halves.top
+  for at, piece in chain {
+    invariant board.segments == segments and board.gap == at and board.chain() == chain[..at]
 
+    board.apply(:bottom, :add(piece))
+  }
+
+  board.gap = halves.bottom.size
   board
 }
 
@@ -38,35 +54,86 @@ pub fn Board.chain(self) -> List<Segment> {
   @links.map(link => link.piece)
 }
 
-pub fn Board.apply(edit self, change: Change) {
+pub fn Board.halves(self) -> Halves {
+  claim result.bottom + result.top == @chain() and result.bottom.size == @gap
+
+  chain = @chain()
+  Halves { bottom: chain[..@gap], top: chain[@gap..] }
+}
+
+pub fn Board.end_of(self, at: Size) -> End {
+  if at < @gap { :bottom } else { :top }
+}
+
+// Makes a change at one end, along with any closing that it causes.
+pub fn Board.play(edit self, end: End, change: Change) {
+  @apply(end, change)
+  @settle(end)
+}
+
+fn Board.apply(edit self, end: End, change: Change) {
   require change is not :add(piece) or both_ways(@segments).has(piece)
+  require change is not :move(from, to) or @end_of(from) == @end_of(to)
 
   spec before = old @links
+  spec gap = old @gap
   claim @segments == old @segments
 
   // Each change does what its name says, and leaves every other link as it was, in the same order.
   claim match change {
     :add(piece) => @links.size == before.size + 1
-      and @links[..before.size] == before
-      and @links[before.size].piece == piece
+      and @links.without(gap) == before
+      and @links[gap].piece == piece
     :turn(at) =>
       @links == before.with_item_at(at, Link { ..before[at], piece: before[at].piece.turned() })
     :remove(at) => @links == before[..at] + before[at + 1..]
     :move(from, to) => @links[to] == before[from] and @links.without(to) == before.without(from)
-    :keep(count) => @links == before[..min(count, before.size)]
+    :keep(first, last) =>
+      @links == before[..min(first, gap)] + before[max(before.size - last, gap)..]
+  }
+
+  // A new link joins the half at this end, and no other ever crosses the gap.
+  claim @gap == match change {
+    :add(_) => if end == :bottom { gap + 1 } else { gap }
+    :turn(_) | :move(_, _) => gap
+    :remove(at) => if at < gap { gap - 1 } else { gap }
+    :keep(first, _) => min(first, gap)
   }
 
   match change {
     :add(piece) => {
-      @links.push(Link { id: @next_id, piece })
+      @links.insert(@gap, Link { id: @next_id, piece })
       @next_id += 1
+      if end == :bottom { @gap += 1 }
     }
     :turn(at) => @links[at].piece = @links[at].piece.turned()
-    :remove(at) => _ = @links.remove(at)
+    :remove(at) => {
+      _ = @links.remove(at)
+      if at < @gap { @gap -= 1 }
+    }
     :move(from, to) => {
       link = @links.remove(from)
       @links.insert(to, link)
     }
-    :keep(count) => @links.truncate(count)
+    :keep(first, last) => {
+      @links.remove_range(min(first, @gap), max(@links.size - last, @gap))
+      @gap = min(first, @gap)
+    }
   }
+}
+
+// The change that cuts the half at this end back to `count` segments, and leaves the other alone.
+pub fn Board.cutting_back(self, end: End, count: Size) -> Change {
+  if end == :bottom { :keep(count, @links.size - @gap) } else { :keep(@gap, count) }
+}
+
+fn Board.settle(edit self, end: End) {
+  claim @segments == old @segments and @halves() == (old self).halves().settled(end)
+
+  if not closes(@chain()) {
+    if not closes(@halves().half(end)) { return }
+    @apply(end, @cutting_back(end.other(), 0))
+  }
+
+  @gap = @links.size
 }

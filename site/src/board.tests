@@ -1,23 +1,48 @@
-import ./helpers { chain_of, set_of }
-import ./notation
+import ./helpers { chain_of, halves_of, set_of, write_halves }
 
 const purse = "srd-s.r-rdr"
+const turned_b = chain_of(purse, "b")[0]
 
-fn edited(chain: Str, change: Change) -> Text {
-  var board = Board(set_of(purse), chain_of(purse, chain))
-  board.apply(change)
-  notation.write_chain(board.chain())
+fn edited(halves: Str, end: End, change: Change) -> Text {
+  var board = Board(set_of(purse), halves_of(purse, halves))
+  board.apply(end, change)
+  write_halves(board.halves())
 }
 
-// The claims say nothing about a call that panics, so these try each change at both ends.
+// The claims say nothing about a call that panics, so these try each change at both ends of each
+// half.
 test edited {
-  "ABab", :turn(0)    => "aBab"
-  "ABab", :turn(3)    => "ABaB"
-  "ABab", :remove(0)  => "Bab"
-  "ABab", :remove(3)  => "ABa"
-  "ABab", :move(0, 3) => "BabA"
-  "ABab", :move(3, 0) => "bABa"
-  "ABab", :move(1, 1) => "ABab"
-  "ABab", :keep(0)    => ""
-  "ABab", :keep(4)    => "ABab"
+  "ABab", :bottom, :turn(0)        => "aBab "
+  "ABab", :bottom, :turn(3)        => "ABaB "
+  "ABab", :bottom, :remove(0)      => "Bab "
+  "ABab", :bottom, :remove(3)      => "ABa "
+  "ABab", :bottom, :move(0, 3)     => "BabA "
+  "ABab", :bottom, :move(3, 0)     => "bABa "
+  "ABab", :bottom, :move(1, 1)     => "ABab "
+  "ABab", :bottom, :keep(0, 0)     => " "
+  "ABab", :bottom, :keep(4, 0)     => "ABab "
+  "AA aB", :bottom, :add(turned_b) => "AAb aB"
+  "AA aB", :top, :add(turned_b)    => "AA baB"
+  "AA aB", :bottom, :remove(1)     => "A aB"
+  "AA aB", :top, :remove(2)        => "AA B"
+  "AA aB", :top, :remove(3)        => "AA a"
+  "AA aB", :top, :turn(2)          => "AA AB"
+  "AA aB", :top, :move(3, 2)       => "AA Ba"
+  "Ab aB", :top, :keep(1, 1)       => "A B"
+  "Ab aB", :top, :keep(0, 2)       => " aB"
+}
+
+fn played(halves: Str, end: End, change: Change) -> Text {
+  var board = Board(set_of(purse), halves_of(purse, halves))
+  board.play(end, change)
+  write_halves(board.halves())
+}
+
+test played {
+  "A b", :top, :turn(1)          => "AB "
+  "AA B", :bottom, :remove(1)    => "AB "
+  "BB a", :top, :add(turned_b)   => "ba "
+  "Ab aa", :bottom, :turn(1)     => "AB "
+  "A a", :top, :remove(1)        => "A "
+  "A a", :bottom, :add(turned_b) => "Ab a"
 }

@@ -1,6 +1,7 @@
 // The state of one puzzle while it's being played.
 import extra/undo
 import ./board { Board, Change }
+import ./halves { Halves }
 import ./hint { Hint }
 import ./puzzle { Puzzle }
 import ./saved
@@ -9,7 +10,7 @@ import ./sound
 import ./zipper { Zipper, count_fitting }
 
 pub helper game(puzzle: Puzzle) {
-  pub var board = Board(puzzle.segments, saved.progress.draft(puzzle))
+  pub var board = Board(puzzle.segments, Halves { bottom: saved.progress.draft(puzzle) })
   var history = undo.History<Board>.new()
   var selected_id: Int? = none
 
@@ -26,7 +27,7 @@ pub helper game(puzzle: Puzzle) {
   pub live selected = @board.links.find_where(link => link.id == @selected_id)
 
   fn change(change: Change) {
-    @history.change(edit @board, it => it.apply(change))
+    @history.change(edit @board, it => it.play(:bottom, change))
     settle()
   }
 
@@ -37,7 +38,7 @@ pub helper game(puzzle: Puzzle) {
 
     draft = saved.progress.draft(puzzle)
     if draft == @chain { return }
-    @history.change(edit @board, it => it = Board(puzzle.segments, draft))
+    @history.change(edit @board, it => it = Board(puzzle.segments, Halves { bottom: draft }))
     @selected_id = none
     @tip = none
   }
@@ -78,7 +79,7 @@ pub helper game(puzzle: Puzzle) {
   pub fn move(from: Size, to: Size) { change(:move(from, to)) }
 
   pub fn keep(count: Size) {
-    change(:keep(count))
+    change(@board.cutting_back(:bottom, count))
     @selected_id = none
   }
 
