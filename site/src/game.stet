@@ -1,7 +1,6 @@
 // The state of one puzzle while it's being played.
 import extra/undo
 import ./board { Board, Change }
-import ./halves { Halves }
 import ./hint { Hint }
 import ./puzzle { Puzzle }
 import ./saved
@@ -10,7 +9,7 @@ import ./sound
 import ./zipper { Zipper, count_fitting }
 
 pub helper game(puzzle: Puzzle) {
-  pub var board = Board(puzzle.segments, Halves { bottom: saved.progress.draft(puzzle) })
+  pub var board = Board(puzzle.segments, saved.progress.draft(puzzle))
   var history = undo.History<Board>.new()
   var selected_id: Int? = none
 
@@ -37,8 +36,8 @@ pub helper game(puzzle: Puzzle) {
     restart on saved.progress.draft(puzzle)
 
     draft = saved.progress.draft(puzzle)
-    if draft == @chain { return }
-    @history.change(edit @board, it => it = Board(puzzle.segments, Halves { bottom: draft }))
+    if draft == @board.halves() { return }
+    @history.change(edit @board, it => it = Board(puzzle.segments, draft))
     @selected_id = none
     @tip = none
   }
@@ -46,7 +45,7 @@ pub helper game(puzzle: Puzzle) {
   // Every change that's made in this tab ends here.
   fn settle() {
     @tip = none
-    saved.record(puzzle, @chain)
+    saved.record(puzzle, @board.halves(), :bottom)
     sound.wake()
     match @zipper.state() {
       :jammed(_, _) => sound.jam()

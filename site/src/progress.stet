@@ -1,13 +1,16 @@
 // What a player has done so far, as it's saved.
 import json { Json }
+import ./halves { End, Halves }
 import ./notation
 import ./puzzle { Garment, Puzzle }
 import ./segment { Segment }
 import ./tail { is_made_of }
 import ./zipper { closes, is_solution }
 
-// Both are chains, as notation.stet writes them. `best` is empty until the zipper has been closed.
-pub data Attempt { draft: Text = "", best: Text = "" }
+// The texts are chains, as notation.stet writes them. `draft` is the bottom half, and `best` is
+// empty until the zipper has been closed. `made_at` is the end where the latest step was made,
+// which another tab needs in order to undo it.
+pub data Attempt { draft: Text = "", best: Text = "", top: Text = "", made_at: End = :bottom }
 
 // The key is a puzzle's set, so homemade puzzles are remembered just as supplied ones are.
 pub data Progress { attempts: Map<Text, Attempt> = Map() }
@@ -17,11 +20,17 @@ fn Progress.attempt(self, puzzle: Puzzle) -> Attempt {
   @attempts.get(notation.write_set(puzzle.segments)) else Attempt {}
 }
 
-pub fn Progress.draft(self, puzzle: Puzzle) -> List<Segment> {
-  claim is_made_of(puzzle.pieces, result)
+pub fn Progress.draft(self, puzzle: Puzzle) -> Halves {
+  claim is_made_of(puzzle.pieces, result.bottom) and is_made_of(puzzle.pieces, result.top)
 
-  notation.read_chain(puzzle.segments, @attempt(puzzle).draft) else []
+  attempt = @attempt(puzzle)
+  Halves {
+    bottom: notation.read_chain(puzzle.segments, attempt.draft) else [],
+    top: notation.read_chain(puzzle.segments, attempt.top) else [],
+  }
 }
+
+pub fn Progress.made_at(self, puzzle: Puzzle) -> End { @attempt(puzzle).made_at }
 
 // Saved text can be edited, so the chain is checked again.
 fn Progress.best_chain(self, puzzle: Puzzle) -> List<Segment>? {
@@ -51,14 +60,16 @@ pub fn Progress.shortest_known(self, puzzle: Puzzle) -> List<Segment>? {
   if puzzle.solution() is some(found) and found.size <= own.size { found } else { own }
 }
 
-pub fn Progress.record(edit self, puzzle: Puzzle, chain: [Segment]) {
-  require chain.all(piece => puzzle.pieces.has(piece))
+// A chain that has closed is all in the bottom half.
+pub fn Progress.record(edit self, puzzle: Puzzle, halves: Halves, made_at: End) {
+  require halves.bottom.all(piece => puzzle.pieces.has(piece))
+  require halves.top.all(piece => puzzle.pieces.has(piece))
 
   spec before = old self
-  claim @draft(puzzle) == chain
+  claim @draft(puzzle) == halves and @made_at(puzzle) == made_at
   claim @best(puzzle)
-    == if is_solution(chain) {
-      some(min(chain.size, before.best(puzzle) else chain.size))
+    == if is_solution(halves.bottom) {
+      some(min(halves.bottom.size, before.best(puzzle) else halves.bottom.size))
     } else {
       before.best(puzzle)
     }
@@ -73,7 +84,8 @@ pub fn Progress.record(edit self, puzzle: Puzzle, chain: [Segment]) {
   }
 
   // What's saved is found again, and no other puzzle is saved under the same key.
-  proof notation.a_chain_reads_back(puzzle.segments, chain)
+  proof notation.a_chain_reads_back(puzzle.segments, halves.bottom)
+  proof notation.a_chain_reads_back(puzzle.segments, halves.top)
   proof notation.a_set_reads_back(puzzle.segments)
   prove every other: Puzzle {
     if other.segments != puzzle.segments {
@@ -83,9 +95,12 @@ pub fn Progress.record(edit self, puzzle: Puzzle, chain: [Segment]) {
     notation.a_set_reads_back(other.segments)
   }
 
+  chain = halves.bottom
   is_best = closes(chain) and (@best(puzzle) is not some(best) or chain.size < best)
   edit attempt = @attempts.get_or_insert(notation.write_set(puzzle.segments), Attempt {})
   attempt.draft = notation.write_chain(chain)
+  attempt.top = notation.write_chain(halves.top)
+  attempt.made_at = made_at
   if is_best { attempt.best = attempt.draft }
 }
 

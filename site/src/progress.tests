@@ -1,4 +1,4 @@
-import ./helpers { chain_of }
+import ./helpers { halves_of, write_halves }
 
 fn saved_best(garment: Garment, best: Str) -> Size? {
   var progress = Progress {}
@@ -23,7 +23,7 @@ test "a best is only replaced by a shorter chain that closes" {
   puzzle = Garment.jeans.puzzle()
   var progress = Progress {}, bests = List<Size?>()
   for chain in ["AbB", "AbAaAaBa", "AbB", "", "AbBa", "AbAaAaBa", "Ab"] {
-    progress.record(puzzle, chain_of(Garment.jeans.set, chain))
+    progress.record(puzzle, halves_of(Garment.jeans.set, chain), :bottom)
     bests.push(progress.best(puzzle))
   }
 
@@ -34,8 +34,30 @@ test "the first open puzzle is the first that has no best, until none is left" {
   var progress = Progress {}
   for garment in Garment.all {
     expect progress.first_open() == garment
-    progress.record(garment.puzzle(), chain_of(garment.set, garment.solution))
+    progress.record(garment.puzzle(), halves_of(garment.set, garment.solution), :bottom)
   }
 
   expect progress.first_open() is none
+}
+
+test "both halves are saved, with the end where the step was made" {
+  puzzle = Garment.hoodie.puzzle()
+  var progress = Progress {}
+  progress.record(puzzle, halves_of(Garment.hoodie.set, "BABa bab"), :top)
+  loaded = json.decode<Progress>(json.encode(progress))
+  expect write_halves(loaded.draft(puzzle)) == "BABa bab" and loaded.made_at(puzzle) == :top
+  expect loaded.best(puzzle) is none
+}
+
+test "progress from before there were halves is a bottom half, and keeps its best" {
+  puzzle = Garment.purse.puzzle()
+  loaded = json.decode<Progress>(`{"attempts":{"srd-s.r-rdr":{"draft":"A","best":"AB"}}}`)
+  expect write_halves(loaded.draft(puzzle)) == "A " and loaded.best(puzzle) == 2
+}
+
+test "a half that can't be read doesn't cost the other" {
+  (draft, top, kept) = each(("A", "Z", "A "), ("Z", "b", " b"))
+  var progress = Progress {}
+  progress.attempts[Garment.purse.set] = Attempt { draft, top }
+  expect write_halves(progress.draft(Garment.purse.puzzle())) == kept
 }

@@ -1,16 +1,16 @@
 // What the page keeps in the browser.
 import json { Json }
 import storage
+import ./halves { End, Halves }
 import ./progress { Progress }
 import ./puzzle { Puzzle }
-import ./segment { Segment }
 
 live progress_slot = storage.slot("zipper.progress", Progress {})
 
 pub live progress = @progress_slot.value
 
-pub fn record(puzzle: Puzzle, chain: [Segment]) {
-  @progress_slot.change(it => it.record(puzzle, chain))
+pub fn record(puzzle: Puzzle, halves: Halves, made_at: End) {
+  @progress_slot.change(it => it.record(puzzle, halves, made_at))
 }
 
 // `design` is the set that was last on the workshop's bench.
