@@ -14,6 +14,11 @@ pub fn End.facing(self, piece: Segment) -> Segment {
   if self == :top { piece.turned() } else { piece }
 }
 
+// A chain as it looks from this end, where it grows upward.
+pub fn End.view(self, chain: [Segment]) -> List<Segment> {
+  if self == :top { mirrored(chain) } else { chain }
+}
+
 // Both are in finished order, from the bottom up, so the gap comes after one and before the other.
 pub data Halves { bottom: List<Segment> = [], top: List<Segment> = [] }
 
@@ -21,10 +26,7 @@ pub fn Halves.half(self, end: End) -> [Segment] {
   if end == :bottom { @bottom } else { @top }
 }
 
-// A half as a chain that grows upward. See `End.facing`.
-pub fn Halves.seen_from(self, end: End) -> List<Segment> {
-  if end == :bottom { @bottom } else { mirrored(@top) }
-}
+pub fn Halves.seen_from(self, end: End) -> List<Segment> { end.view(@half(end)) }
 
 // A half's teeth, from its own stop toward the gap.
 pub fn Halves.zipper(self, end: End) -> Zipper {
@@ -52,4 +54,17 @@ pub fn Halves.settled(self, end: End) -> Halves {
   if closes(whole) { return Halves { bottom: whole } }
   if closes(@half(end)) { return Halves { bottom: @half(end) } }
   self
+}
+
+// The first of the pieces that would close the zipper, if it were put in the gap.
+pub fn Halves.missing_piece(self, pieces: [Segment]) -> Segment? {
+  claim (result is none) == every piece in pieces { not is_solution(@bottom + [piece] + @top) }
+  claim if result is some(found) {
+    is_solution(@bottom + [found] + @top) and any at, piece in pieces {
+      piece == found
+        and every earlier in pieces[..at] { not is_solution(@bottom + [earlier] + @top) }
+    }
+  }
+
+  pieces.first_where(piece => closes(copy @bottom + [piece] + copy @top))
 }

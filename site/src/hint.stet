@@ -1,9 +1,10 @@
 // Finds a way to close the zipper that keeps as much as it can of the player's own chain.
+import ./halves { End, Halves }
 import ./progress { Progress }
 import ./puzzle { Puzzle }
 import ./reach { runs_out }
 import ./search { search }
-import ./segment { Segment }
+import ./segment { Segment, mirrored }
 import ./tail { is_made_of }
 import ./zipper { has_mismatch, is_solution }
 
@@ -35,7 +36,52 @@ spec fn is_beyond_help(puzzle: Puzzle, chain: [Segment]) -> Bool {
   }
 }
 
-pub fn hint(puzzle: Puzzle, progress: Progress, chain: [Segment]) -> Hint {
+// A hint for the half at this end. Its pieces are as they'd be added there, and in that order.
+pub fn hint_at(puzzle: Puzzle, progress: Progress, halves: Halves, end: End) -> Hint {
+  spec has_two_ends = end == :top or not halves.top.is_empty()
+  spec missing = halves.missing_piece(puzzle.pieces)
+
+  claim if has_two_ends and missing is some(piece) { result == :go_on([piece]) }
+  claim if end == :bottom and not (has_two_ends and missing is not none) {
+    result == hint(puzzle, progress, halves.bottom)
+  }
+
+  // At the top too, the pieces that a hint names do close the zipper, and a dead end is one.
+  claim if end == :top and missing is none and result is :go_on(more) {
+    is_solution(more.reversed() + halves.top) and is_made_of(puzzle.pieces, more)
+  }
+
+  claim if end == :top and result is :go_back(_, true) | :dead_end {
+    every more: List<Segment> {
+      if is_made_of(puzzle.pieces, more) { not is_solution(more + halves.top) }
+    }
+  }
+
+  if end == :top or not halves.top.is_empty() {
+    if halves.missing_piece(puzzle.pieces) is some(piece) { return :go_on([piece]) }
+  }
+
+  found = hint(puzzle, progress, halves.seen_from(end), end: end)
+  prove every more: List<Segment> {
+    if is_made_of(puzzle.pieces, more) and is_solution(more + halves.top) {
+      is_made_of(puzzle.pieces, mirrored(more))
+        and is_solution(mirrored(halves.top) + mirrored(more))
+    }
+  } by {
+    a_mirror_is_as_good(puzzle, more)
+    zipper.growing_down_mirrors_growing_up(halves.top, more)
+  }
+
+  :go_on(more) = found else return found
+  named = more.map(piece => end.facing(piece))
+  proof a_mirror_is_as_good(puzzle, more)
+  proof zipper.growing_down_mirrors_growing_up(halves.top, more)
+  prove end == :bottom or named.reversed() == mirrored(more)
+  :go_on(named)
+}
+
+// `chain` is a half as it's seen from `end`.
+pub fn hint(puzzle: Puzzle, progress: Progress, chain: [Segment], end: End = :bottom) -> Hint {
   claim if result is :go_on(more) {
     is_solution(chain + more) and is_made_of(puzzle.pieces, more)
   }
@@ -74,7 +120,7 @@ pub fn hint(puzzle: Puzzle, progress: Progress, chain: [Segment]) -> Hint {
   }
 
   if puzzle.verdict is :impossible { return :impossible }
-  known = progress.shortest_known(puzzle).map(solution => rejoin(chain, solution))
+  known = known_from(end, puzzle, progress).map(solution => rejoin(chain, solution))
   if known is some(route) and route.keep == chain.size { return :go_on(route.more) }
   verdict = search(puzzle.pieces, chain, hint_budget)
   if verdict is :closable(more) { return :go_on(more) }
@@ -84,6 +130,25 @@ pub fn hint(puzzle: Puzzle, progress: Progress, chain: [Segment]) -> Hint {
     some(route) => :go_back(route.keep, is_dead_end)
     none => if is_dead_end { :dead_end } else { :undecided }
   }
+}
+
+// From the top, a hint follows the known solution's ending, so that it heads for the same chain as
+// one at the bottom does.
+fn known_from(end: End, puzzle: Puzzle, progress: Progress) -> List<Segment>? {
+  claim (result is none) == (progress.shortest_known(puzzle) is none)
+  claim if result is some(chain) { is_solution(chain) and is_made_of(puzzle.pieces, chain) }
+
+  solution = try progress.shortest_known(puzzle)
+  proof a_mirror_is_as_good(puzzle, solution)
+  end.view(solution)
+}
+
+proof fn a_mirror_is_as_good(puzzle: Puzzle, chain: [Segment]) {
+  claim is_solution(mirrored(chain)) == is_solution(chain)
+  claim if is_made_of(puzzle.pieces, chain) { is_made_of(puzzle.pieces, mirrored(chain)) }
+
+  zipper.mirroring_swaps_and_reverses_the_tapes(chain)
+  prove every piece in puzzle.pieces { puzzle.pieces.has(piece.turned()) }
 }
 
 // The route that goes back to where the chain left a known solution.

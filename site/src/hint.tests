@@ -1,5 +1,6 @@
-import ./helpers { chain_of, set_of }
+import ./helpers { chain_of, halves_of, set_of }
 import ./puzzle { Garment }
+import ./words
 import ./zipper { Zipper, closes }
 
 const newcomer = Progress {}
@@ -82,4 +83,36 @@ test "hints go back at most once, and then each is nearer the end" (
     steps_left = more.size
     chain.push(more[0])
   }
+}
+
+fn told(set: Str, text: Str, end: End) -> Text {
+  garment = Garment.all.first_where(it => it.set == set)
+  puzzle = garment?.puzzle() else Puzzle.homemade(set_of(set))
+  halves = halves_of(set, text)
+  words.hint_text(hint_at(puzzle, newcomer, halves, end), halves.half(end).size)
+}
+
+const hoodie = Garment.hoodie.set
+
+// In the last set, both "A turned" and B would fill the gap.
+test told {
+  hoodie, "BABaB bab", :bottom => "C turned closes it."
+  hoodie, "BABaB bab", :top    => "C turned closes it."
+  hoodie, "BABaBcba", :top     => "B turned closes it."
+  hoodie, " ABaBcbab", :bottom => "B closes it."
+  hoodie, "BABa bab", :bottom  => "Try B. It can close in 5 more."
+  hoodie, "BABa bab", :top     => "Try C turned. It can close in 6 more."
+  hoodie, "BABa AAb", :top     => "This chain can never close. There's a way on if you take back 2."
+  "r-rr.rr-r", " A", :top      => "A turned closes it."
+  "r-rr.rr-r", "A", :top       => "A turned closes it."
+  "r-dd", "A", :top            => "No chain of these segments can close."
+}
+
+test "following hints at the top builds each supplied solution from its end" {
+  garment = each(Garment.all)
+  puzzle = garment.puzzle()
+  var halves = Halves {}
+  while hint_at(puzzle, newcomer, halves, :top) is :go_on([next, ..]) { halves.top.insert(0, next) }
+
+  expect halves.top == chain_of(garment.set, garment.solution)
 }

@@ -1,5 +1,5 @@
 // The rules of the game: how far the slider climbs, what's left over, and when the zipper closes.
-import ./segment { Segment, Side, Tooth }
+import ./segment { Segment, Side, Tooth, mirrored }
 
 // A chain is a list of segments, from the bottom up. These are its complete lists of teeth.
 pub spec fn left_teeth(chain: [Segment]) -> [Tooth] { chain.flat_map(segment => segment.left) }
@@ -138,4 +138,29 @@ pub proof fn a_jam_is_final(chain: [Segment], more: [Segment]) {
 
 pub proof fn only_a_mismatch_jams(chain: [Segment]) {
   claim (Zipper(chain).state() is :jammed(_, _)) == has_mismatch(chain)
+}
+
+// So a chain jams or closes from the top just as its mirror does from the bottom.
+pub proof fn mirroring_swaps_and_reverses_the_tapes(chain: [Segment]) {
+  claim left_teeth(mirrored(chain)) == right_teeth(chain).reversed()
+  claim right_teeth(mirrored(chain)) == left_teeth(chain).reversed()
+  claim is_solution(mirrored(chain)) == is_solution(chain)
+
+  if chain.size > 0 {
+    mirroring_swaps_and_reverses_the_tapes(chain[1..])
+    prove mirrored(chain) == mirrored(chain[1..]) + [chain[0].turned()]
+    prove chain == [chain[0]] + chain[1..]
+  }
+}
+
+pub proof fn growing_down_mirrors_growing_up(top: [Segment], more: [Segment]) {
+  claim is_solution(more + top) == is_solution(mirrored(top) + mirrored(more))
+  claim is_solution(mirrored(more) + top) == is_solution(mirrored(top) + more)
+
+  mirroring_swaps_and_reverses_the_tapes(top)
+  mirroring_swaps_and_reverses_the_tapes(more)
+  prove left_teeth(mirrored(top) + mirrored(more)) == right_teeth(more + top).reversed()
+  prove right_teeth(mirrored(top) + mirrored(more)) == left_teeth(more + top).reversed()
+  prove left_teeth(mirrored(top) + more) == right_teeth(mirrored(more) + top).reversed()
+  prove right_teeth(mirrored(top) + more) == left_teeth(mirrored(more) + top).reversed()
 }
