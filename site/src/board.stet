@@ -65,10 +65,17 @@ pub fn Board.end_of(self, at: Size) -> End {
   if at < @gap { :bottom } else { :top }
 }
 
-// Makes a change at one end, along with any closing that it causes.
-pub fn Board.play(edit self, end: End, change: Change) {
-  @apply(end, change)
-  @settle(end)
+// How many links lie between this one and its own half's stop.
+pub fn Board.depth_of(self, at: Size) -> Size {
+  if at < @gap { at } else { @links.size - 1 - at }
+}
+
+// The board after a change at one end, and any closing that the change causes.
+pub fn Board.after(self, end: End, change: Change) -> Board {
+  var next = self
+  next.apply(end, change)
+  next.settle(end)
+  next
 }
 
 fn Board.apply(edit self, end: End, change: Change) {

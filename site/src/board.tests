@@ -33,9 +33,7 @@ test edited {
 }
 
 fn played(halves: Str, end: End, change: Change) -> Text {
-  var board = Board(set_of(purse), halves_of(purse, halves))
-  board.play(end, change)
-  write_halves(board.halves())
+  write_halves(Board(set_of(purse), halves_of(purse, halves)).after(end, change).halves())
 }
 
 test played {

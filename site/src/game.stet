@@ -1,33 +1,59 @@
 // The state of one puzzle while it's being played.
 import extra/undo
 import ./board { Board, Change }
+import ./halves { End, Halves }
 import ./hint { Hint }
 import ./puzzle { Puzzle }
 import ./saved
 import ./segment { Segment }
 import ./sound
-import ./zipper { Zipper, count_fitting }
+import ./zipper { count_fitting }
+
+// The board as a step left it, and the end where that step was made.
+data Step { board: Board, made_at: End = :bottom }
+
+// Saved text can be edited, so it may hold halves that should have become one.
+fn saved_halves(puzzle: Puzzle) -> Halves {
+  saved.progress.draft(puzzle).settled(:bottom).settled(:top)
+}
 
 pub helper game(puzzle: Puzzle) {
-  pub var board = Board(puzzle.segments, saved.progress.draft(puzzle))
-  var history = undo.History<Board>.new()
+  var latest = Step { board: Board(puzzle.segments, saved_halves(puzzle)) }
+  var history = undo.History<Step>.new()
   var selected_id: Int? = none
 
-  // The answer to the latest request for a hint, which lasts until the chain changes.
+  // The end that the player is at. It's the bottom whenever the zipper is closed.
+  pub var end = End.bottom
+
+  // The answer to the latest request for a hint, which lasts until the chain or the end changes.
   pub var tip: Hint? = none
 
-  pub live chain = @board.chain()
-  pub live zipper = Zipper(@chain)
-  pub live is_closed = @zipper.state() is :closed
+  pub live board = @latest.board
+  pub live halves = @board.halves()
+
+  // These two are the half that the player is at.
+  pub live chain: List<Segment> = @halves.half(@end)
+  pub live zipper = @halves.zipper(@end)
+
+  pub live is_closed = @halves.zipper(:bottom).state() is :closed
   pub live can_undo = @history.can_undo()
   pub live can_redo = @history.can_redo()
 
-  // The position in the chain of the segment that the player has picked out.
+  // The position on the board of the segment that the player has picked out, in the player's half.
   pub live selected = @board.links.find_where(link => link.id == @selected_id)
 
+  pub fn go_to(wanted: End) {
+    reached: End = if @is_closed { :bottom } else { wanted }
+    if reached == @end { return }
+    @end = reached
+    @selected_id = none
+    @tip = none
+  }
+
   fn change(change: Change) {
-    @history.change(edit @board, it => it.play(:bottom, change))
-    settle()
+    step = Step { board: @board.after(@end, change), made_at: @end }
+    if step.board != @board { @history.record(replace(edit @latest, step)) }
+    settle(@end)
   }
 
   // Another tab may be playing this puzzle too. What it does is a step here, which Undo can take
@@ -35,17 +61,20 @@ pub helper game(puzzle: Puzzle) {
   task follow_other_tabs {
     restart on saved.progress.draft(puzzle)
 
-    draft = saved.progress.draft(puzzle)
-    if draft == @board.halves() { return }
-    @history.change(edit @board, it => it = Board(puzzle.segments, draft))
+    draft = saved_halves(puzzle)
+    if draft == @halves { return }
+    step = Step { board: Board(puzzle.segments, draft), made_at: saved.progress.made_at(puzzle) }
+    @history.record(replace(edit @latest, step))
     @selected_id = none
     @tip = none
+    go_to(@end)
   }
 
   // Every change that's made in this tab ends here.
-  fn settle() {
+  fn settle(made_at: End) {
     @tip = none
-    saved.record(puzzle, @board.halves(), :bottom)
+    saved.record(puzzle, @halves, made_at)
+    go_to(made_at)
     sound.wake()
     match @zipper.state() {
       :jammed(_, _) => sound.jam()
@@ -61,12 +90,18 @@ pub helper game(puzzle: Puzzle) {
     change(:add(piece))
   }
 
-  pub fn select(id: Int) {
+  pub fn select(at: Size) {
+    id = @board.links[at].id
+    go_to(@board.end_of(at))
     @selected_id = if @selected_id == id { none } else { id }
   }
 
-  // Turning and removing act on the selected segment, or else on the last.
-  pub live target: Size? = if @chain.is_empty() { none } else { @selected else (@chain.size - 1) }
+  // Turning and removing act on the selected segment, or else on the one next to the gap.
+  pub live target: Size? = if @chain.is_empty() {
+    none
+  } else {
+    @selected else (if @end == :bottom { @board.gap - 1 } else { @board.gap })
+  }
 
   pub fn turn() { change(:turn(@target else return)) }
 
@@ -75,14 +110,21 @@ pub helper game(puzzle: Puzzle) {
     @selected_id = none
   }
 
-  pub fn move(from: Size, to: Size) { change(:move(from, to)) }
+  pub fn move(from: Size, to: Size) {
+    go_to(@board.end_of(from))
+    change(:move(from, to))
+  }
 
-  pub fn keep(count: Size) {
-    change(@board.cutting_back(:bottom, count))
+  fn cut(cutting: Change) {
+    change(cutting)
     @selected_id = none
   }
 
-  pub fn unjam() { keep(count_fitting(@chain)) }
+  fn keep(count: Size) { cut(@board.cutting_back(@end, count)) }
+
+  pub fn start_over() { cut(:keep(0, 0)) }
+
+  pub fn unjam() { keep(count_fitting(@halves.seen_from(@end))) }
 
   pub live hinted_piece = if @tip is some(:go_on(more)) { more.first() } else { none }
 
@@ -93,19 +135,20 @@ pub helper game(puzzle: Puzzle) {
     } else if @tip is some(:go_back(count, _)) {
       keep(count)
     } else if not @is_closed {
-      @tip = hint.hint(puzzle, saved.progress, @chain)
+      @tip = hint.hint_at(puzzle, saved.progress, @halves, @end)
     }
   }
 
   pub fn undo() {
-    if not @history.undo(edit @board) { return }
+    made_at = copy @latest.made_at
+    if not @history.undo(edit @latest) { return }
     @selected_id = none
-    settle()
+    settle(made_at)
   }
 
   pub fn redo() {
-    if not @history.redo(edit @board) { return }
+    if not @history.redo(edit @latest) { return }
     @selected_id = none
-    settle()
+    settle(@latest.made_at)
   }
 }

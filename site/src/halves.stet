@@ -33,6 +33,11 @@ pub fn Halves.zipper(self, end: End) -> Zipper {
   if end == :bottom { Zipper(@bottom) } else { Zipper.from_top(@top) }
 }
 
+// Whether the half at this end would be free of jams, with the piece added.
+pub fn Halves.fits(self, end: End, piece: Segment) -> Bool {
+  Zipper(@seen_from(end)).fits(end.facing(piece))
+}
+
 // What the halves become after an edit at this end.
 pub fn Halves.settled(self, end: End) -> Halves {
   claim result

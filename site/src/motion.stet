@@ -11,7 +11,8 @@ fn fit_for_window() -> Fit {
   if Window.matches_media("(max-width: 52rem), (max-height: 32rem)") { :tight } else { :roomy }
 }
 
-pub helper motion(zipper: Zipper, selection: Stretch?) {
+// A slider that isn't shown keeps up in silence, so that it's in its place when the player comes.
+pub helper motion(zipper: Zipper, selection: Stretch?, is_shown: Bool) {
   live is_closed = zipper.state() is :closed
   live limit = F64(zipper.slider) + (if @is_closed { overrun } else { 0.0 })
 
@@ -49,6 +50,13 @@ pub helper motion(zipper: Zipper, selection: Stretch?) {
 
   pub fn let_go() { @is_held = false }
 
+  // A key can switch ends in the middle of a pull, and the pointer's release is then never heard.
+  task drop_when_hidden {
+    run while not is_shown
+
+    let_go()
+  }
+
   fn jump() {
     @reach = @limit
     @camera = @framing
@@ -68,7 +76,7 @@ pub helper motion(zipper: Zipper, selection: Stretch?) {
     loop {
       await until played != @teeth_passed
       played = min(played + 1, @teeth_passed)
-      if played > 0 { sound.tooth(zipper.left[played - 1]) }
+      if played > 0 and is_shown { sound.tooth(zipper.left[played - 1]) }
       if played < @teeth_passed { await sleep(150ms / (@teeth_passed - played + 1)) }
     }
   }

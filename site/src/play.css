@@ -4,7 +4,7 @@
   min-height: 0;
 }
 
-.scene { grid-area: scene; container-type: inline-size; position: relative; min-height: 0; overflow: clip; }
+.scene { grid-area: scene; container-type: inline-size; position: relative; min-height: 0; overflow: clip; background: #17151c; }
 
 /* The cloth darkens toward the edges, which draws the eye to the zipper. */
 .scene::after {

@@ -3,8 +3,10 @@ import icons { Icon }
 import widgets/shortcuts
 import ./aids { Aids }
 import ./commands { Action }
+import ./ends { Ends }
 import ./frame { Frame }
 import ./game { game }
+import ./halves { End }
 import ./notation
 import ./puzzle { Garment, Puzzle, advice }
 import ./saved
@@ -26,6 +28,7 @@ pub view Play(puzzle: Puzzle) {
       :add(piece) => @playing.add(piece)
       :turn => @playing.turn()
       :remove => @playing.remove()
+      :switch_ends => @playing.go_to(@playing.end.other())
       :undo => @playing.undo()
       :redo => @playing.redo()
       :hint => @playing.step_hint()
@@ -47,17 +50,22 @@ view Table(puzzle: Puzzle, game: game) {
 
   <main class="play cloth-{puzzle.garment?.name else "homemade"}">
     <div class="scene">
-      <Stage
-        chain={game.chain}
-        zipper={game.zipper}
-        selected={game.selected}
-        preview={if game.is_closed { none } else { @pointed_at }}
-      />
+      for end in End.all {
+        <Stage
+          end={end}
+          half={game.halves.half(end)}
+          is_shown={end == game.end}
+          selected={
+            if end == game.end { game.selected.map(at => game.board.depth_of(at)) } else { none }
+          }
+          preview={if game.is_closed { none } else { @pointed_at }}
+        />
+      }
       if game.is_closed { <Patch puzzle={puzzle} length={game.chain.size}/> }
     </div>
     <Heading puzzle={puzzle}/>
     <div class="controls">
-      <Status zipper={game.zipper}>
+      <Status zipper={game.zipper} end={game.end}>
         match game.zipper.state() {
           :closed => <Onward next={puzzle.garment?.next()}/>
           :jammed(_, _) => <button
@@ -71,7 +79,9 @@ view Table(puzzle: Puzzle, game: game) {
       </Status>
       <Tray
         segments={puzzle.segments}
-        zipper={game.zipper}
+        halves={game.halves}
+        end={game.end}
+        is_closed={game.is_closed}
         hinted={game.hinted_piece}
         on.add={game.add(value)}
         on.point={@pointed_at = value}
@@ -79,6 +89,7 @@ view Table(puzzle: Puzzle, game: game) {
       <Aids game={game}/>
       <Strip game={game}/>
     </div>
+    <Ends game={game}/>
   </main>
 }
 

@@ -76,6 +76,18 @@ pub fn listed_chain(tab: BrowserTab) -> Text {
   chain
 }
 
+// The same, with a space where the gap comes, as in "BABa bab".
+pub fn listed_halves(tab: BrowserTab) -> Text {
+  chain = listed_chain(tab)
+  gap = tab.count(css(".links.bottom .letter"))
+  "{chain[..gap]} {chain[gap..]}"
+}
+
+// "Bottom" or "Top".
+pub fn chosen_end(tab: BrowserTab) -> Text {
+  tab.texts(css(".switch [aria-pressed=true]")).join(" and ")
+}
+
 // What the page calls a letter of a chain, such as "A turned" for "a".
 pub fn piece_name(code: Str) -> Text {
   letter = code.upper_ascii()
@@ -85,4 +97,12 @@ pub fn piece_name(code: Str) -> Text {
 // Clicks the tray's buttons for a chain such as "ABa".
 pub fn add_chain(tab: BrowserTab, chain: Str) {
   for code in chain.chars { tab.click("Add {piece_name("{code}")}") }
+}
+
+// Builds halves such as "BABa bab", the bottom first, and stays at the top.
+pub fn add_halves(tab: BrowserTab, halves: Str) {
+  (bottom, top) = halves.cut(' ')
+  add_chain(tab, bottom)
+  tab.click("Top")
+  add_chain(tab, (top else "").bytes.reversed().utf8_lossy())
 }

@@ -7,6 +7,11 @@
   user-select: none;
 }
 
+/* The top is drawn upside down, apart from the tag, which then hangs from the slider. */
+.turned { rotate: 180deg; }
+.turned .upright { transform-origin: 0 -165px; rotate: 180deg; }
+.turned .string { stroke-dasharray: 130 100; }
+
 .metal { stroke: #4a3510; stroke-width: 1.3; stroke-linejoin: round; }
 .preview { opacity: 0.6; }
 .slider { filter: drop-shadow(0 3px 3px #000a); cursor: grab; }

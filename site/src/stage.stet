@@ -1,27 +1,59 @@
 // The picture of the zipper.
 import ./geometry { Opening, row_height, y_of }
+import ./halves { End }
 import ./motion
 import ./segment { Segment, Side, Tooth }
 import ./tape
 import ./teeth
 import ./zipper { Zipper }
 
+// One half, with its own slider. The top is drawn as it's seen from that end, growing upward, and
+// the whole picture is then given half a turn. `selected` counts from the half's own stop, and
 // `preview` is a piece to show faintly, where it would go if it were added.
-pub view Stage(chain: [Segment], zipper: Zipper, selected: Size?, preview: Segment?) {
-  live moving = motion.motion(zipper, selected.map(at => geometry.extent(chain, at)))
+pub view Stage(end: End, half: [Segment], is_shown: Bool, selected: Size?, preview: Segment?) {
+  live chain = end.view(half)
+  live zipper = Zipper(@chain)
+  live moving = motion.motion(@zipper, selected.map(at => geometry.extent(@chain, at)), is_shown)
 
-  opening = Opening { slider: @moving.height }
-  camera = @moving.camera
+  if is_shown {
+    <Drawing
+      end={end}
+      chain={@chain}
+      zipper={@zipper}
+      moving={@moving}
+      selected={selected}
+      preview={preview.map(piece => end.facing(piece))}
+    />
+  }
+}
+
+view Drawing(
+  end: End,
+  chain: [Segment],
+  zipper: Zipper,
+  moving: motion.motion,
+  selected: Size?,
+  preview: Segment?,
+) {
+  opening = Opening { slider: moving.height }
+  camera = moving.camera
+  upward = if end == :top { 1.0 } else { -1.0 }
+  label = if end == :top {
+    "The top of the zipper, with {zipper.right.size} teeth on the left and {zipper.left.size} on the right"
+  } else {
+    "The zipper, with {zipper.left.size} teeth on the left and {zipper.right.size} on the right"
+  }
 
   // The box is far narrower than any window, so its height alone sets the scale.
   <svg
     class="stage"
+    class.turned={end == :top}
     viewBox="-50 {y_of(camera.top())} 100 {camera.span * row_height}"
     role="img"
-    aria-label="The zipper, with {zipper.left.size} teeth on the left and {zipper.right.size} on the right"
-    on.pointermove={@moving.pull(-event.dy * camera.span / max(event.height, 1.0))}
-    on.pointerup={@moving.let_go()}
-    on.pointercancel={@moving.let_go()}
+    aria-label={label}
+    on.pointermove={moving.pull(upward * event.dy * camera.span / max(event.height, 1.0))}
+    on.pointerup={moving.let_go()}
+    on.pointercancel={moving.let_go()}
   >
     <Paints/>
     <rect
@@ -31,7 +63,7 @@ pub view Stage(chain: [Segment], zipper: Zipper, selected: Size?, preview: Segme
       width="600"
       height={camera.span * row_height}
     />
-    if chain.is_empty() and preview is none { <Tag/> }
+    if chain.is_empty() and preview is none { <g class="upright"><Tag/></g> }
     for side in Side.all {
       <tape.Backing side={side} opening={opening} camera={camera}/>
     }
@@ -61,7 +93,7 @@ pub view Stage(chain: [Segment], zipper: Zipper, selected: Size?, preview: Segme
         <Stop height={F64(zipper.slider) + motion.overrun + 0.5}/>
       </g>
     }
-    <Slider height={opening.slider} on.grab={@moving.grab()}/>
+    <Slider height={opening.slider} on.grab={moving.grab()}/>
   </svg>
 }
 

@@ -1,6 +1,7 @@
 // Says what stopped the slider, and shows the unmatched tail.
 import browser
 import widgets/dialog
+import ./halves { End }
 import ./row
 import ./segment { Tooth }
 import ./teeth
@@ -8,7 +9,7 @@ import ./words
 import ./zipper { Zipper }
 
 // `children` go at its end, for a button that says what to do next.
-pub view Status(zipper: Zipper, children: view()) {
+pub view Status(zipper: Zipper, end: End, children: view()) {
   var shows_whole_tail = false
 
   // Another tab can jam or close the zipper under the dialog, which mustn't then come back unasked.
@@ -19,12 +20,13 @@ pub view Status(zipper: Zipper, children: view()) {
   }
 
   state = zipper.state()
-  headline = words.headline(state, zipper.slider)
+  headline = words.headline(state, zipper.slider, end)
 
   <div class="reading" class.jammed={state is :jammed(_, _)} class.closed={state is :closed}>
     <div role="status">
       <strong>{headline}</strong>
       match state {
+        :empty if end == :top => <span>"Teeth are read from the top down."</span>
         :empty => <span>"Teeth are read from the bottom up."</span>
         :open(_, tail) => <TailRow tail={tail} on.more={@shows_whole_tail = true}/>
         :jammed(left, right) => <span>"It's {left.name} against {right.name}."</span>

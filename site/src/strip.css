@@ -2,7 +2,19 @@
 h2 { margin: 0; font-size: 1.15rem; }
 h2 small { margin-left: 0.3rem; font: 400 0.85rem var(--font-sans); color: var(--muted-foreground); }
 .tools { display: flex; gap: 0.35rem; }
-.links { display: flex; flex-wrap: wrap; gap: 0.3rem; }
+.halves, .links { display: flex; flex-wrap: wrap; gap: 0.3rem; }
+.halves > :global(.links:not(:has(li))) { display: none; }
+
+.gap {
+  display: grid;
+  place-items: center;
+  height: 2rem;
+  padding-inline: 0.5rem;
+  border: 1.5px dashed var(--input);
+  border-radius: 0.4rem;
+  color: var(--muted-foreground);
+  font-size: 0.8rem;
+}
 
 .letter {
   display: grid;

@@ -2,6 +2,7 @@
 import icons { Icon }
 import extra/sortable { Sortable }
 import ./game { game }
+import ./halves { End }
 import ./notation
 import ./words
 
@@ -13,13 +14,13 @@ pub view Strip(game: game) {
     <h2>"Your chain " <small>{links.size.with_noun("segment", "segments")}</small></h2>
     <div class="tools">
       <button
-        disabled={links.is_empty()}
+        disabled={game.target is none}
         data-tip="Turn {target} end for end"
         on.click={game.turn()}
       >
         <Icon name={icons.refresh_cw}/>"Turn"
       </button>
-      <button disabled={links.is_empty()} data-tip="Remove {target}" on.click={game.remove()}>
+      <button disabled={game.target is none} data-tip="Remove {target}" on.click={game.remove()}>
         <Icon name={icons.scissors}/>"Remove"
       </button>
       <button
@@ -45,7 +46,7 @@ pub view Strip(game: game) {
         aria-label="Start over"
         data-tip="Start over"
         disabled={links.is_empty()}
-        on.click={game.keep(0)}
+        on.click={game.start_over()}
       >
         <Icon name={icons.trash_2}/>
       </button>
@@ -53,26 +54,39 @@ pub view Strip(game: game) {
     if links.is_empty() {
       <p class="muted">"The segments that you add are listed here."</p>
     }
-    <Sortable
-      class="links"
-      items={links}
-      id={link => link.id}
-      name={link => words.piece_name(link.piece)}
-      label="Chain"
-      flow={:across}
-      on.move={game.move(value.from.index, value.to.index)}
-    >
-      view row(link) {
-        at = game.board.links.find_where(other => other.id == link.id) else return
-        <button
-          class="plain letter dye-{link.piece.label}"
-          aria-label="Segment {at + 1}: {words.piece_name(link.piece)}"
-          aria-pressed={game.selected == at}
-          on.click={game.select(link.id)}
-        >
-          <span class.turned={link.piece.is_turned}>{notation.letter(link.piece.label)}</span>
-        </button>
+    <div class="halves">
+      <Letters game={game} end={:bottom}/>
+      if game.end == :top or not game.halves.top.is_empty() {
+        <span class="gap">"gap"</span>
+        <Letters game={game} end={:top}/>
       }
-    </Sortable>
+    </div>
   </section>
+}
+
+// Each half is a list of its own, so a letter can't be dragged across the gap.
+view Letters(game: game, end: End) {
+  first = if end == :top { game.board.gap } else { 0 }
+
+  <Sortable
+    class="links {end.name}"
+    items={game.board.links[first..first + game.halves.half(end).size]}
+    id={link => link.id}
+    name={link => words.piece_name(link.piece)}
+    label={if end == :top { "Top half" } else { "Chain" }}
+    flow={:across}
+    on.move={game.move(first + value.from.index, first + value.to.index)}
+  >
+    view row(link) {
+      at = game.board.links.find_where(other => other.id == link.id) else return
+      <button
+        class="plain letter dye-{link.piece.label}"
+        aria-label="Segment {at + 1}: {words.piece_name(link.piece)}"
+        aria-pressed={game.selected == at}
+        on.click={game.select(at)}
+      >
+        <span class.turned={link.piece.is_turned}>{notation.letter(link.piece.label)}</span>
+      </button>
+    }
+  </Sortable>
 }

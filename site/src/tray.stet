@@ -1,17 +1,19 @@
 // The puzzle's segments, each both ways up, as buttons that add a copy to the chain.
 import ./geometry { outward }
+import ./halves { End, Halves }
 import ./saved
 import ./segment { Segment, Side }
 import ./teeth
 import ./words
-import ./zipper { Zipper }
 
 const tooth_spacing = 25.0
 
 // `on.point` gives the piece that a mouse has come to rest on, and none once it leaves or clicks.
 pub view Tray(
   segments: [Segment],
-  zipper: Zipper,
+  halves: Halves,
+  end: End,
+  is_closed: Bool,
   hinted: Segment?,
   on.add: Segment,
   on.point: Segment?,
@@ -24,10 +26,10 @@ pub view Tray(
         <button
           class="plain piece"
           class.hinted={piece == hinted}
-          class.misfit={saved.settings.dims_misfits and not zipper.fits(piece)}
+          class.misfit={saved.settings.dims_misfits and not halves.fits(end, piece)}
           aria-label="Add {words.piece_name(piece)}"
           aria-description={words.describe_piece(piece)}
-          disabled={zipper.state() is :closed}
+          disabled={is_closed}
           on.click={
             on.point(none)
             on.add(piece)
@@ -35,7 +37,7 @@ pub view Tray(
           on.pointerenter={if not event.touch { on.point(piece) }}
           on.pointerleave={on.point(none)}
         >
-          <Picture piece={piece} rows={rows}/>
+          <Picture piece={piece} rows={rows} end={end}/>
           <small>{words.piece_name(piece)}</small>
         </button>
       }
@@ -43,17 +45,19 @@ pub view Tray(
   </div>
 }
 
-// A segment by itself, standing at the bottom of a box that's `rows` teeth tall.
-pub view Picture(piece: Segment, rows: Int) {
+// A segment by itself, in a box that's `rows` teeth tall. Its tapes are level at `end`, which is
+// where its teeth would be matched from.
+pub view Picture(piece: Segment, rows: Int, end: End = :bottom) {
   height = F64(rows) * tooth_spacing + 4.0
 
   <svg class="dye-{piece.label}" viewBox="-52 {2.0 - height} 104 {height}" aria-hidden="true">
     for side in Side.all {
       length = F64(piece.run(side).size) * tooth_spacing
+      lift = if end == :top { F64(rows) * tooth_spacing - length } else { 0.0 }
       <rect
         class="patch"
         x={outward(side) * 38.0 - 13.0}
-        y={-length}
+        y={-length - lift}
         width="26"
         height={length}
         rx="3"
@@ -61,7 +65,7 @@ pub view Picture(piece: Segment, rows: Int) {
       for i, tooth in piece.run(side) key i {
         <g
           class={side.name}
-          transform="translate({outward(side) * 13.0} {-(F64(i) + 0.5) * tooth_spacing})"
+          transform="translate({outward(side) * 13.0} {-(F64(i) + 0.5) * tooth_spacing - lift})"
         >
           <teeth.Clamped tooth={tooth} side={side}/>
         </g>

@@ -1,4 +1,5 @@
 // What the page says about segments and zippers.
+import ./halves { End }
 import ./hint { Hint }
 import ./notation
 import ./search { Verdict }
@@ -16,7 +17,7 @@ pub fn describe_piece(piece: Segment) -> Text {
   "Left: {teeth_names(piece.left)}. Right: {teeth_names(piece.right)}."
 }
 
-pub fn headline(state: State, slider: Int) -> Text {
+pub fn headline(state: State, slider: Int, end: End) -> Text {
   claim (result == "Zipped!") == (state is :closed)
   claim if state is :open(behind, tail) {
     result.starts_with("The {behind.name} tape needs {tail.size} ")
@@ -26,6 +27,7 @@ pub fn headline(state: State, slider: Int) -> Text {
     :empty => "Pick a segment to begin."
     :open(behind, [_]) => "The {behind.name} tape needs 1 tooth"
     :open(behind, tail) => "The {behind.name} tape needs {tail.size} teeth"
+    :jammed(_, _) if end == :top => "Jammed at tooth {slider + 1} from the top"
     :jammed(_, _) => "Jammed at tooth {slider + 1}"
     :closed => "Zipped!"
   }

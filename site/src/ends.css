@@ -1,0 +1,24 @@
+/* Only the controls themselves catch the pointer, so the slider can still be pulled. */
+.ends {
+  grid-area: scene;
+  z-index: 1;
+  display: flex;
+  flex-direction: column;
+  align-items: end;
+  gap: 0.6rem;
+  min-height: 0;
+  padding: 1rem;
+  pointer-events: none;
+}
+
+.ends > * { padding: 0.25rem; border-radius: 0.7rem; background: var(--paper); box-shadow: 0 2px 6px #0008; pointer-events: auto; }
+
+/* Top stands above Bottom, as on the zipper. */
+.switch { display: grid; gap: 0.15rem; }
+.switch button[aria-pressed="true"] { background: var(--primary); color: var(--primary-foreground); }
+
+/* In a small scene, the right is left free for the badge. */
+@media (max-width: 52rem), (max-height: 32rem) {
+  .ends { flex-direction: row; align-items: start; justify-content: space-between; padding: 0.5rem; }
+  button { padding-inline: 0.5rem; }
+}
