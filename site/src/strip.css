@@ -17,6 +17,7 @@ h2 small { margin-left: 0.3rem; font: 400 0.85rem var(--font-sans); color: var(-
 }
 
 .letter {
+  position: relative;
   display: grid;
   place-items: center;
   width: 2rem;
@@ -30,6 +31,21 @@ h2 small { margin-left: 0.3rem; font: 400 0.85rem var(--font-sans); color: var(-
 .letter[aria-pressed="true"] { box-shadow: 0 0 0 2px var(--paper), 0 0 0 4px var(--foreground); }
 .letter span { transition: rotate 0.3s; }
 .turned { rotate: 180deg; }
+
+.turn-mark {
+  position: absolute;
+  top: -0.2rem;
+  right: -0.2rem;
+  display: grid;
+  place-items: center;
+  width: 0.9rem;
+  height: 0.9rem;
+  border-radius: 50%;
+  background: var(--foreground);
+  color: var(--paper);
+}
+
+.turn-mark :global(svg) { width: 0.62rem; height: 0.62rem; stroke-width: 3.5; }
 
 /* A row of the sortable list is its letter, with a slim handle underneath. */
 .links :global(li) {

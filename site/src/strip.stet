@@ -86,6 +86,10 @@ view Letters(game: game, end: End) {
         on.click={game.select(at)}
       >
         <span class.turned={link.piece.is_turned}>{notation.letter(link.piece.label)}</span>
+        // Upside down, a B still looks like a B.
+        if link.piece.is_turned {
+          <small class="turn-mark"><Icon name={icons.rotate_cw}/></small>
+        }
       </button>
     }
   </Sortable>

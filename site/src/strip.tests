@@ -1,5 +1,7 @@
 import test_tabs { css, open_tab, wait }
-import ./reading { add_chain, drawn_teeth, listed_chain, slider_height }
+import ./reading {
+  add_chain, add_halves, chosen_end, drawn_teeth, listed_chain, listed_halves, slider_height,
+}
 
 with test_tabs
 
@@ -104,4 +106,43 @@ test "Unjam takes back the segment that jammed and those after it, and no others
   add_chain(tab, "ABB")
   tab.click("Unjam")
   expect listed_chain(tab) == "Ab" and tab.is_visible("The right tape needs 4 teeth")
+}
+
+test "the letters are in finished order, with the gap between the halves and a mark on turned ones" {
+  tab = open_tab("/?puzzle=hoodie")
+  add_halves(tab, "Bb bA")
+  expect tab.texts(css(".halves :is(.letter, .gap)")) == ["B", "B", "gap", "B", "A"]
+  places = tab.bounding_boxes(css(".halves :is(.letter, .gap)")).map(box => box.x)
+  expect places == places.sorted()
+  for label, is_marked in [false, true, true, false] {
+    expect tab.is_visible(css("[aria-label^='Segment {label + 1}:'] .turn-mark")) == is_marked
+  }
+}
+
+test "clicking a letter goes to its end, and the switch lets go of it" {
+  tab = open_tab("/?puzzle=hoodie")
+  add_halves(tab, "BA Cab")
+  tab.click("Segment 1: B")
+  tab.click("Turn")
+  expect chosen_end(tab) == "Bottom" and listed_halves(tab) == "bA Cab"
+  tab.click("Segment 4: A turned")
+  expect chosen_end(tab) == "Top" and tab.texts(css(".selected .letter")) == ["A", "A"]
+  tab.click("Remove")
+  expect listed_halves(tab) == "bA Cb"
+  tab.click("Segment 4: B turned")
+  expect tab.texts(css(".selected .letter")) == ["B", "B"]
+  tab.click("Bottom")
+  tab.click("Remove")
+  expect listed_halves(tab) == "b Cb"
+}
+
+test "a letter is dragged within its half, and never across the gap" {
+  tab = open_tab("/?puzzle=hoodie")
+  add_halves(tab, "BA Cab")
+  tab.click("Bottom")
+  tab.drag("Segment 5: B turned", "Segment 3: C")
+  expect chosen_end(tab) == "Top" and listed_halves(tab) == "BA bCa"
+  tab.drag("Segment 2: A", "Segment 4: C")
+  tab.drag("Segment 3: B turned", "Segment 1: B")
+  expect listed_halves(tab) == "BA bCa"
 }
