@@ -103,3 +103,21 @@ test "however fast the slider climbs, each pair is played once and in order" {
   expect heard(() => tab.click("Start over")) == ""
   expect heard(() => tab.click("Undo")) == tune
 }
+
+test "the top has its own tune and jam, and switching ends plays nothing" {
+  tab = open_tab("/?puzzle=hoodie")
+  expect heard(() => add_chain(tab, "BA")) == "rs"
+  expect heard(() => tab.click("Top")) == ""
+  expect heard(() => add_chain(tab, "bab")) == "rsr"
+  expect heard(() => add_chain(tab, "B")) == "!"
+  expect heard(() => tab.click("Bottom")) == ""
+  expect heard(() => add_chain(tab, "B")) == "r"
+  expect heard(() => tab.click("Top")) == ""
+}
+
+test "closing at the top plays the rest of the bottom slider's climb, and the fanfare" {
+  tab = open_tab("/")
+  expect heard(() => add_chain(tab, "A")) == "s"
+  tab.click("Top")
+  expect heard(() => add_chain(tab, "B")) == "rdr1234"
+}

@@ -1,6 +1,6 @@
-import test_tabs { css, open_blank_tab, open_tab, wait }
+import test_tabs { BrowserTab, css, open_blank_tab, open_tab, wait }
 import ./puzzle { Garment }
-import ./reading { drawn_teeth, slider_height }
+import ./reading { add_halves, drawn_teeth, slider_height }
 
 with test_tabs
 
@@ -105,4 +105,56 @@ test "a turned segment's letter is upside down, on the tapes and in the chain" {
   tab.click("Add B turned")
   expect tab.texts(css(".stage .letter[transform$='rotate(180)']")) == ["B", "B"]
   expect tab.texts(css(".links .turned")) == ["B"]
+}
+
+// The top's picture has had half a turn, so its classes name the opposite tapes.
+const left_at_top = ".right"
+const right_at_top = ".left"
+
+fn middle_of(tab: BrowserTab, selector: Str) -> (F64, F64) {
+  box = tab.bounding_boxes(css(selector))[0]
+  (box.x + box.width / 2.0, box.y + box.height / 2.0)
+}
+
+test "the top hangs from its stop as it will lie, and its tail and preview are below its slider" {
+  tab = open_tab("/?puzzle=hoodie")
+  add_halves(tab, "B bab")
+  wait(2s)
+  tab.hover("Add C")
+  expect drawn_teeth(tab, ".stage > .sewn{left_at_top}") == "rsr"
+  expect drawn_teeth(tab, ".stage > .sewn{right_at_top}") == "rsrddrsr"
+  expect drawn_teeth(tab, ".outline") == "rsrdd" and slider_height(tab) == 3.0
+  expect drawn_teeth(tab, ".preview {left_at_top}") == "srs"
+  expect drawn_teeth(tab, ".preview {right_at_top}") == "dd"
+
+  (x, y) = middle_of(tab, ".slider > path:first-child")
+  expect middle_of(tab, ".sewn{left_at_top} .patch").0
+    < x
+    < middle_of(tab, ".sewn{right_at_top} .patch").0
+  expect tab.bounding_boxes(css(".outline")).all(box => box.x < x and box.y > y)
+  expect tab.bounding_boxes(css(".preview .head")).all(box => box.y > y)
+  expect tab.name_of(css(".stage"))
+    == "The top of the zipper, with 3 teeth on the left and 8 on the right"
+
+  // Half a turn of the picture leaves only C's letters the right way up.
+  expect tab.texts(css(".stage .letter[transform$='rotate(180)']")) == ["C", "C"]
+}
+
+test "the top's slider is pulled upward, and goes back even if the end is switched meanwhile" {
+  tab = open_tab("/?puzzle=hoodie")
+  tab.resize(1280, 800)
+  add_halves(tab, " b")
+  wait(2s)
+  tab.point_at(css(".slider > rect"), 4.0, 4.0)
+  tab.pointer_down()
+  tab.point_at(css(".scene"), 300.0, 500.0)
+  expect slider_height(tab) == 1.0
+  tab.point_at(css(".scene"), 300.0, 1.0)
+  expect slider_height(tab) == 0.0
+  tab.press("s")
+  tab.point_at(css("h1"), 1.0, 1.0)
+  tab.pointer_up()
+  tab.press("s")
+  wait(2s)
+  expect slider_height(tab) == 1.0
 }
