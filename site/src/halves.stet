@@ -1,6 +1,6 @@
 // A chain that's being built from both ends, and when its halves become one.
 import ./segment { Segment, mirrored }
-import ./zipper { Zipper, closes, is_solution }
+import ./zipper { State, Zipper, closes, is_solution }
 
 pub type End = bottom | top
 
@@ -36,6 +36,22 @@ pub fn Halves.zipper(self, end: End) -> Zipper {
 // Whether the half at this end would be free of jams, with the piece added.
 pub fn Halves.fits(self, end: End, piece: Segment) -> Bool {
   Zipper(@seen_from(end)).fits(end.facing(piece))
+}
+
+// The other half's state, but with its tail replaced by the one that would meet it from this end.
+pub fn Halves.aim(self, end: End) -> State {
+  spec other = @zipper(end.other()).state()
+  claim if other is :open(_, _) { result is :open(_, _) } else { result == other }
+
+  // The halves close exactly when this end's tail is the one that's aimed for.
+  claim if @zipper(end) returns mine {
+    result is not :open(_, _) or is_solution(@bottom + @top) == (mine.state() == result)
+  }
+
+  match @zipper(end.other()).state() {
+    :open(behind, tail) => :open(behind.other(), tail.reversed())
+    state => state
+  }
 }
 
 // What the halves become after an edit at this end.

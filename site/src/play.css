@@ -79,6 +79,9 @@ h1 { font-size: 1.7rem; }
 /* On a narrow screen the zipper goes above the controls, and stays in view while they scroll. */
 @media (max-width: 52rem) and (orientation: portrait) {
   .play { grid-template: "heading" auto "scene" minmax(12rem, 1fr) "controls" minmax(0, 21rem) / minmax(0, 1fr); }
+
+  /* The aim's room comes out of the picture, so the buttons below it stay where they are. */
+  .play:has(:global(.aim)) { grid-template-rows: auto minmax(8.7rem, 1fr) minmax(0, 24.3rem); }
   .heading { padding: 0.45rem 0.8rem; gap: 0 0.6rem; }
   h1 { font-size: 1.25rem; }
   .number { font-size: 0.9rem; }

@@ -12,7 +12,7 @@ import ./puzzle { Garment, Puzzle, advice }
 import ./saved
 import ./segment { Segment }
 import ./stage { Stage }
-import ./status { Status }
+import ./status { Aim, Status }
 import ./strip { Strip }
 import ./tray { Tray }
 import ./words
@@ -77,6 +77,7 @@ view Table(puzzle: Puzzle, game: game) {
           else => {}
         }
       </Status>
+      <Aim halves={game.halves} end={game.end}/>
       <Tray
         segments={puzzle.segments}
         halves={game.halves}

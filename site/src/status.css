@@ -12,6 +12,11 @@
 [role="status"] { display: grid; flex: 1; grid-template-columns: minmax(0, 1fr); min-width: 0; gap: 0.1rem; line-height: 1.5rem; }
 [role="status"] > span { font-size: 0.875rem; color: var(--muted-foreground); }
 .reading > :global(:is(a, button)) { flex: none; }
+
+/* Its teeth line up under those of the status line. */
+.aim { display: flex; align-items: center; min-height: 3.1rem; margin-top: -0.3rem; padding-inline: calc(0.9rem + 1px); border-radius: 0.7rem; background: var(--muted); }
+.aim strong { font-size: 0.8rem; font-weight: 500; line-height: 1.1rem; }
+
 .jammed { border-color: #d33; background: #dd333318; }
 .closed { border-color: #2e9460; background: #2e94601c; }
 

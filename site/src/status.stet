@@ -1,42 +1,81 @@
-// Says what stopped the slider, and shows the unmatched tail.
+// Says what stopped the slider, and shows the unmatched tail and the one to aim for.
 import browser
 import widgets/dialog
-import ./halves { End }
+import ./halves { End, Halves }
 import ./row
 import ./segment { Tooth }
 import ./teeth
 import ./words
-import ./zipper { Zipper }
+import ./zipper { State, Zipper }
 
 // `children` go at its end, for a button that says what to do next.
 pub view Status(zipper: Zipper, end: End, children: view()) {
+  state = zipper.state()
+  remark: Text = match state {
+    :empty => "Teeth are read from the {if end == :top { "top down" } else { "bottom up" }}."
+    :open(_, _) => ""
+    :jammed(left, right) => "It's {left.name} against {right.name}."
+    :closed => "All {zipper.slider} pairs of teeth match."
+  }
+
+  <Line
+    class="reading"
+    state={state}
+    headline={words.headline(state, zipper.slider, end)}
+    remark={remark}
+    order="The first is the one at the slider."
+  >
+    children()
+  </Line>
+}
+
+// The tail that would meet the other half.
+pub view Aim(halves: Halves, end: End) {
+  live aim = halves.aim(end)
+
+  // Once it has appeared it keeps its room, so that Undo doesn't move from under the pointer.
+  var has_appeared = false
+
+  task keep_room {
+    run while @aim is not :empty
+
+    @has_appeared = true
+  }
+
+  if @aim is :empty and not @has_appeared { return }
+
+  <Line
+    class="aim"
+    class.muted={@aim is :empty}
+    state={@aim}
+    headline={words.aim_headline(@aim, end.other())}
+    order="The first is the one that would be at your slider."
+  />
+}
+
+// A headline, over a tail or a remark. `order` explains a tail when the whole of it is opened.
+view Line(state: State, headline: Str, remark: Str = "", order: Str, children: view(), ...div) {
   var shows_whole_tail = false
 
   // Another tab can jam or close the zipper under the dialog, which mustn't then come back unasked.
   task put_tail_away {
-    run while zipper.state() is not :open(_, _)
+    run while state is not :open(_, _)
 
     @shows_whole_tail = false
   }
 
-  state = zipper.state()
-  headline = words.headline(state, zipper.slider, end)
-
-  <div class="reading" class.jammed={state is :jammed(_, _)} class.closed={state is :closed}>
+  <div class.jammed={state is :jammed(_, _)} class.closed={state is :closed} ...>
     <div role="status">
       <strong>{headline}</strong>
-      match state {
-        :empty if end == :top => <span>"Teeth are read from the top down."</span>
-        :empty => <span>"Teeth are read from the bottom up."</span>
-        :open(_, tail) => <TailRow tail={tail} on.more={@shows_whole_tail = true}/>
-        :jammed(left, right) => <span>"It's {left.name} against {right.name}."</span>
-        :closed => <span>"All {zipper.slider} pairs of teeth match."</span>
+      if state is :open(_, tail) {
+        <TailRow tail={tail} on.more={@shows_whole_tail = true}/>
       }
+      if remark != "" { <span>{remark}</span> }
     </div>
     children()
   </div>
   if @shows_whole_tail and state is :open(_, tail) {
-    <WholeTail headline={headline} tail={tail} on.close={@shows_whole_tail = false}/>
+    <WholeTail headline={headline} order={order} tail={tail} on.close={@shows_whole_tail = false}/>
   }
 }
 
@@ -68,10 +107,10 @@ view TailRow(tail: [Tooth], on.more) {
   </div>
 }
 
-view WholeTail(headline: Str, tail: [Tooth], on.close) {
+view WholeTail(headline: Str, order: Str, tail: [Tooth], on.close) {
   <dialog.Dialog class="whole-tail" aria-label="The whole tail" on.close={on.close()}>
     <header>
-      <hgroup><h2>{headline}</h2><p>"The first is the one at the slider."</p></hgroup>
+      <hgroup><h2>{headline}</h2><p>{order}</p></hgroup>
       <button on.click={on.close()}>"Close"</button>
     </header>
     <teeth.Row teeth={tail} shown={tail.size} wraps/>

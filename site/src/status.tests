@@ -1,5 +1,5 @@
 import test_tabs { BrowserTab, css, open_blank_tab, open_tab, wait }
-import ./reading { add_chain, hidden_teeth, listed_chain, row_of_teeth }
+import ./reading { add_chain, add_halves, hidden_teeth, listed_chain, row_of_teeth }
 import ./model { shape_name }
 
 with test_tabs
@@ -161,4 +161,53 @@ test "a tail is all shown or counted, at any width that the window is dragged to
     tab.resize(width, 1000)
     expect_row(tab, 31, 12.8)
   }
+}
+
+test "the aim is the tail that would meet the other half, read from this end" {
+  tab = open_tab("/?puzzle=hoodie")
+  add_halves(tab, " bab")
+  expect tab.count(css(".aim")) == 0
+  tab.click("Bottom")
+  expect tab.is_visible("To meet the top: the right tape needs 5 teeth")
+    and row_of_teeth(tab, ".aim") == "rsrdd"
+  add_chain(tab, "BABa")
+  tab.click("Top")
+  expect tab.is_visible("To meet the bottom: the left tape needs 4 teeth")
+    and row_of_teeth(tab, ".aim") == "srsr"
+}
+
+test "the aim has one tooth, or says that the other half is jammed" {
+  (address, halves, line) = each(
+    ("/?set=r-rd", "A ", "To meet the bottom: the right tape needs 1 tooth"),
+    ("/?puzzle=hoodie", "BABaBa b", "The bottom is jammed."),
+  )
+  tab = open_tab(address)
+  add_halves(tab, halves)
+  expect tab.texts(css(".aim strong")) == [line]
+}
+
+test "a long aim is counted, and opens whole" {
+  set_time_limit(120s)
+  tab = open_tab("/?set=r-rrrr.r-ds")
+  add_halves(tab, "{"A".repeat(10)}B ")
+  shown = row_of_teeth(tab, ".aim")
+  tail = "sd{"r".repeat(29)}"
+  expect tail.starts_with(shown) and not tab.overflows_horizontally(css(".aim .teeth"))
+  tab.click("+{31 - shown.size} more")
+  expect row_of_teeth(tab, "dialog") == tail
+  expect tab.texts(css("dialog h2")) == ["To meet the bottom: the right tape needs 31 teeth"]
+}
+
+test "once the aim has appeared, going from end to end moves no button" {
+  (width, height) = each((360, 640), (1280, 800))
+  tab = open_tab("/?puzzle=hoodie")
+  tab.resize(width, height)
+  add_halves(tab, "B b")
+  undo = tab.bounding_box("Undo")
+  for _ in 0..2 {
+    tab.click("Undo")
+    expect tab.bounding_box("Undo") == undo
+  }
+
+  expect tab.is_visible("The top is empty.")
 }

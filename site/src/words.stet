@@ -33,6 +33,21 @@ pub fn headline(state: State, slider: Int, end: End) -> Text {
   }
 }
 
+// The line under the status line, whose `aim` is for the half at `other`.
+pub fn aim_headline(aim: State, other: End) -> Text {
+  claim if aim is :open(behind, tail) {
+    result.starts_with("To meet the {other.name}: the {behind.name} tape needs {tail.size} ")
+  }
+
+  match aim {
+    :open(behind, [_]) => "To meet the {other.name}: the {behind.name} tape needs 1 tooth"
+    :open(behind, tail) => "To meet the {other.name}: the {behind.name} tape needs {tail.size} teeth"
+    :jammed(_, _) => "The {other.name} is jammed."
+    :empty => "The {other.name} is empty."
+    :closed => "The {other.name} closes by itself."
+  }
+}
+
 pub fn record(verdict: Verdict, best: Size?) -> Text {
   claim (result == "This set can never close") == (verdict is :impossible)
   claim (result == "Undecided") == (verdict is :undecided and best is none)
