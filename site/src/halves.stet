@@ -48,10 +48,7 @@ pub fn Halves.aim(self, end: End) -> State {
     result is not :open(_, _) or is_solution(@bottom + @top) == (mine.state() == result)
   }
 
-  match @zipper(end.other()).state() {
-    :open(behind, tail) => :open(behind.other(), tail.reversed())
-    state => state
-  }
+  @zipper(end.other()).state().counterpart()
 }
 
 // What the halves become after an edit at this end.

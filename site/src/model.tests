@@ -54,6 +54,21 @@ pub fn letters_of(set: Str) -> List<Text> {
 
 expect Tapes("srd-s.r-rdr", "Aab") == Tapes { left: "srdsrdr", right: "sdrsr" }
 
+// How many of the bottom's first and the top's last make the shortest chain that closes.
+pub fn meeting(set: Str, bottom: Str, top: Str) -> (Int, Int)? {
+  for length in 2..=bottom.size + top.size {
+    for first in reverse 1..=bottom.size {
+      last = length - first
+      if 1 <= last <= top.size
+          and Tapes(set, bottom[..first] + top[top.size - last..]).is_closed() {
+        return (first, last)
+      }
+    }
+  }
+
+  none
+}
+
 // A game, whose chains are texts. `earlier` and `later` are what Undo and Redo bring back.
 pub data Game {
   set: Text,

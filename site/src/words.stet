@@ -41,7 +41,8 @@ pub fn aim_headline(aim: State, other: End) -> Text {
 
   match aim {
     :open(behind, [_]) => "To meet the {other.name}: the {behind.name} tape needs 1 tooth"
-    :open(behind, tail) => "To meet the {other.name}: the {behind.name} tape needs {tail.size} teeth"
+    :open(behind, tail) =>
+      "To meet the {other.name}: the {behind.name} tape needs {tail.size} teeth"
     :jammed(_, _) => "The {other.name} is jammed."
     :empty => "The {other.name} is empty."
     :closed => "The {other.name} closes by itself."

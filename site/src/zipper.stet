@@ -95,6 +95,12 @@ pub fn Zipper.state(self) -> State {
   }
 }
 
+// The state that would meet this one from the other end: the tape that's ahead here is behind
+// there, and by the same teeth, which it comes to in the opposite order.
+pub fn State.counterpart(self) -> State {
+  if self is :open(behind, tail) { :open(behind.other(), tail.reversed()) } else { self }
+}
+
 // Whether the teeth would still agree as far as they both go, with this piece added.
 pub fn Zipper.fits(self, piece: Segment) -> Bool {
   claim result
