@@ -72,6 +72,19 @@ pub fn Board.depth_of(self, at: Size) -> Size {
 
 // The board after a change at one end, and any closing that the change causes.
 pub fn Board.after(self, end: End, change: Change) -> Board {
+  spec before = @halves()
+
+  // So Join, which keeps the parts that meet, makes them the chain.
+  claim if change is :keep(first, last)
+      and first <= before.bottom.size
+      and last <= before.top.size {
+    result.halves()
+      == Halves {
+        bottom: before.bottom[..first],
+        top: before.top[before.top.size - last..],
+      }.settled(end)
+  }
+
   var next = self
   next.apply(end, change)
   next.settle(end)

@@ -11,13 +11,15 @@
   pointer-events: none;
 }
 
-.ends > * { padding: 0.25rem; border-radius: 0.7rem; background: var(--paper); box-shadow: 0 2px 6px #0008; pointer-events: auto; }
+.switch, .offer { padding: 0.25rem; border-radius: 0.7rem; background: var(--paper); box-shadow: 0 2px 6px #0008; pointer-events: auto; }
 
 /* Top stands above Bottom, as on the zipper. */
 .switch { display: grid; gap: 0.15rem; }
 .switch button[aria-pressed="true"] { background: var(--primary); color: var(--primary-foreground); }
+.offer { display: grid; gap: 0.3rem; width: 6.4rem; }
+.offer p { margin: 0.15rem 0 0; font-size: 0.8rem; font-weight: 600; line-height: 1.2; text-align: center; }
 
-/* In a small scene, the right is left free for the badge. */
+/* In a small scene, the right is for Join, and then for the badge. */
 @media (max-width: 52rem), (max-height: 32rem) {
   .ends { flex-direction: row; align-items: start; justify-content: space-between; padding: 0.5rem; }
   button { padding-inline: 0.5rem; }

@@ -1,6 +1,6 @@
 // The controls for working from both ends, which lie on the cloth beside the zipper.
 import ./game { game }
-import ./halves { End }
+import ./words
 
 pub view Ends(game: game) {
   <div class="ends">
@@ -9,6 +9,20 @@ pub view Ends(game: game) {
         "Top"
       </button>
       <button aria-pressed={game.end == :bottom} on.click={game.go_to(:bottom)}>"Bottom"</button>
+    </div>
+    <div aria-live="polite">
+      if game.offer is some(meeting) {
+        <div class="offer">
+          <p>{words.meeting_text(meeting)}</p>
+          <button
+            class="primary"
+            data-tip="Make them the chain, and drop the rest"
+            on.click={game.join()}
+          >
+            "Join"
+          </button>
+        </div>
+      }
     </div>
   </div>
 }

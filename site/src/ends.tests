@@ -135,3 +135,36 @@ test "saved halves that should have become one are opened as one" {
   expect_at(tab, "Bottom", "AB ")
   expect tab.is_visible("Zipped!") and tab.is_disabled("Undo")
 }
+
+test "halves that have gone past a meeting are joined, though one has jammed since" {
+  tab = open_tab("/?puzzle=hoodie")
+  add_halves(tab, "BABaBa bab")
+  expect not tab.is_visible("Join")
+  add_chain(tab, "c")
+  expect tab.is_visible("The bottom is jammed.") and tab.is_visible("Your first 5 meet your last 4")
+  expect not tab.is_visible("Zipped!") and tab.texts(css(".record")) == ["Shortest known: 9"]
+  tab.click("Join")
+  expect_at(tab, "Bottom", "BABaBcbab ")
+  expect tab.is_visible("Shortest known: 9 · Your best: 9") and not tab.is_visible("Join")
+
+  tab.click("Undo")
+  expect_at(tab, "Top", "BABaBa cbab")
+  tab.click("Bottom")
+  expect tab.is_visible("Jammed at tooth 7") and tab.is_visible("Join")
+  tab.click("Unjam")
+  expect_at(tab, "Bottom", "BABaBcbab ")
+  expect tab.is_visible("Zipped!")
+}
+
+test "Join gives the shortest meeting, and on a tie the one with more of the bottom" {
+  (set, halves, offer, chain) = each(
+    ("r-rr", "AAAA aa", "Your first 1 meets your last 1", "Aa "),
+    ("r-rr.rr-rrr.r-rrr", "CaC ba", "Your first 2 meet your last 1", "Caa "),
+  )
+  tab = open_tab("/?set={set}")
+  add_halves(tab, halves)
+  expect tab.is_visible(offer)
+  tab.click("Join")
+  expect_at(tab, "Bottom", chain)
+  expect tab.is_visible("Zipped!")
+}

@@ -3,6 +3,7 @@ import extra/undo
 import ./board { Board, Change }
 import ./halves { End, Halves }
 import ./hint { Hint }
+import ./meeting
 import ./puzzle { Puzzle }
 import ./saved
 import ./segment { Segment }
@@ -36,6 +37,7 @@ pub helper game(puzzle: Puzzle) {
   pub live zipper = @halves.zipper(@end)
 
   pub live is_closed = @halves.zipper(:bottom).state() is :closed
+  pub live offer = meeting.find(@halves)
   pub live can_undo = @history.can_undo()
   pub live can_redo = @history.can_redo()
 
@@ -123,6 +125,10 @@ pub helper game(puzzle: Puzzle) {
   fn keep(count: Size) { cut(@board.cutting_back(@end, count)) }
 
   pub fn start_over() { cut(:keep(0, 0)) }
+
+  pub fn join() {
+    if @offer is some(found) { cut(:keep(found.first, found.last)) }
+  }
 
   pub fn unjam() { keep(count_fitting(@halves.seen_from(@end))) }
 

@@ -1,6 +1,7 @@
 // What the page says about segments and zippers.
 import ./halves { End }
 import ./hint { Hint }
+import ./meeting { Meeting }
 import ./notation
 import ./search { Verdict }
 import ./segment { Segment, Tooth }
@@ -47,6 +48,11 @@ pub fn aim_headline(aim: State, other: End) -> Text {
     :empty => "The {other.name} is empty."
     :closed => "The {other.name} closes by itself."
   }
+}
+
+pub fn meeting_text(meeting: Meeting) -> Text {
+  verb = if meeting.first == 1 { "meets" } else { "meet" }
+  "Your first {meeting.first} {verb} your last {meeting.last}"
 }
 
 pub fn record(verdict: Verdict, best: Size?) -> Text {
