@@ -87,8 +87,15 @@ pub fn Board.after(self, end: End, change: Change) -> Board {
 
   var next = self
   next.apply(end, change)
-  next.settle(end)
-  next
+  next.settled(end)
+}
+
+pub fn Board.after_mirror(self, end: End) -> Board {
+  claim result.halves() == @halves().mirrored_from(end).settled(end)
+
+  halves = @halves().mirrored_from(end)
+  if halves == @halves() { return @settled(end) }
+  Board(@segments, halves).settled(end)
 }
 
 fn Board.apply(edit self, end: End, change: Change) {
@@ -147,13 +154,15 @@ pub fn Board.cutting_back(self, end: End, count: Size) -> Change {
   if end == :bottom { :keep(count, @links.size - @gap) } else { :keep(@gap, count) }
 }
 
-fn Board.settle(edit self, end: End) {
-  claim @segments == old @segments and @halves() == (old self).halves().settled(end)
+fn Board.settled(take self, end: End) -> Board {
+  claim result.segments == @segments and result.halves() == @halves().settled(end)
 
-  if not closes(@chain()) {
-    if not closes(@halves().half(end)) { return }
-    @apply(end, @cutting_back(end.other(), 0))
+  var board = self
+  if not closes(board.chain()) {
+    if not closes(board.halves().half(end)) { return board }
+    board.apply(end, board.cutting_back(end.other(), 0))
   }
 
-  @gap = @links.size
+  board.gap = board.links.size
+  board
 }

@@ -11,12 +11,12 @@
   pointer-events: none;
 }
 
-.switch, .offer { padding: 0.25rem; border-radius: 0.7rem; background: var(--paper); box-shadow: 0 2px 6px #0008; pointer-events: auto; }
+.panel, .offer { display: grid; gap: 0.25rem; padding: 0.25rem; border-radius: 0.7rem; background: var(--paper); box-shadow: 0 2px 6px #0008; pointer-events: auto; }
 
 /* Top stands above Bottom, as on the zipper. */
-.switch { display: grid; gap: 0.15rem; }
+.switch { display: grid; gap: 0.15rem; padding-bottom: 0.25rem; border-bottom: 1px solid var(--border); }
 .switch button[aria-pressed="true"] { background: var(--primary); color: var(--primary-foreground); }
-.offer { display: grid; gap: 0.3rem; width: 6.4rem; }
+.offer { width: 6.4rem; }
 .offer p { margin: 0.15rem 0 0; font-size: 0.8rem; font-weight: 600; line-height: 1.2; text-align: center; }
 
 /* In a small scene, the right is for Join, and then for the badge. */

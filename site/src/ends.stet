@@ -4,11 +4,25 @@ import ./words
 
 pub view Ends(game: game) {
   <div class="ends">
-    <div class="switch" role="group" aria-label="Your end">
-      <button aria-pressed={game.end == :top} disabled={game.is_closed} on.click={game.go_to(:top)}>
-        "Top"
+    <div class="panel">
+      <div class="switch" role="group" aria-label="Your end">
+        <button
+          aria-pressed={game.end == :top}
+          disabled={game.is_closed}
+          on.click={game.go_to(:top)}
+        >
+          "Top"
+        </button>
+        <button aria-pressed={game.end == :bottom} on.click={game.go_to(:bottom)}>"Bottom"</button>
+      </div>
+      <button
+        class="ghost"
+        data-tip="Replace the {game.end.other().name} with this half, turned end for end"
+        disabled={not game.can_mirror}
+        on.click={game.mirror()}
+      >
+        "Mirror"
       </button>
-      <button aria-pressed={game.end == :bottom} on.click={game.go_to(:bottom)}>"Bottom"</button>
     </div>
     <div aria-live="polite">
       if game.offer is some(meeting) {

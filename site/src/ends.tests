@@ -168,3 +168,41 @@ test "Join gives the shortest meeting, and on a tie the one with more of the bot
   expect_at(tab, "Bottom", chain)
   expect tab.is_visible("Zipped!")
 }
+
+test "Mirror closes Big top from its first 27 segments, and one Undo gives them back" {
+  set_time_limit(120s)
+  half = "bAcAbbAABaaBBbAAbbaBBabABbA"
+  tab = open_tab("/?puzzle=circus")
+  add_chain(tab, half)
+  tab.click("Mirror")
+  expect tab.is_visible("All 109 pairs of teeth match.") and tab.is_visible("54 segments")
+  expect tab.is_disabled("Mirror") and tab.is_disabled("Top")
+  tab.press("m")
+  tab.click("Undo")
+  expect_at(tab, "Bottom", "{half} ")
+}
+
+test "Mirror replaces the other half from either end, and leaves the player where they are" {
+  tab = open_tab("/?puzzle=hoodie")
+  add_halves(tab, " CC")
+  tab.click("Bottom")
+  tab.press("m")
+  expect tab.is_disabled("Mirror") and listed_halves(tab) == " CC"
+  add_chain(tab, "BABa")
+  tab.click("Mirror")
+  expect_at(tab, "Bottom", "BABa Abab")
+  for key in ["s", "backspace", "m"] { tab.press(key) }
+  expect_at(tab, "Top", "BAB bab")
+
+  // The second Mirror changes nothing, so it's no step.
+  for key in ["m", "s", "ctrl+z"] { tab.press(key) }
+  expect_at(tab, "Top", "BABa bab")
+}
+
+test "keys still work once the button that has the focus is disabled" {
+  tab = open_tab("/?puzzle=hoodie")
+  add_chain(tab, "B")
+  tab.click("Mirror")
+  for key in ["backspace", "a"] { tab.press(key) }
+  expect_at(tab, "Bottom", "A b")
+}

@@ -52,11 +52,15 @@ pub helper game(puzzle: Puzzle) {
     @tip = none
   }
 
-  fn change(change: Change) {
-    step = Step { board: @board.after(@end, change), made_at: @end }
-    if step.board != @board { @history.record(replace(edit @latest, step)) }
+  fn step_to(take next: Board) {
+    if next != @board {
+      @history.record(replace(edit @latest, Step { board: next, made_at: @end }))
+    }
+
     settle(@end)
   }
+
+  fn change(change: Change) { step_to(@board.after(@end, change)) }
 
   // Another tab may be playing this puzzle too. What it does is a step here, which Undo can take
   // back, so that neither tab's chain is saved over the other's unseen.
@@ -115,6 +119,14 @@ pub helper game(puzzle: Puzzle) {
   pub fn move(from: Size, to: Size) {
     go_to(@board.end_of(from))
     change(:move(from, to))
+  }
+
+  pub live can_mirror = not @is_closed and not @chain.is_empty()
+
+  pub fn mirror() {
+    if not @can_mirror { return }
+    @selected_id = none
+    step_to(@board.after_mirror(@end))
   }
 
   fn cut(cutting: Change) {

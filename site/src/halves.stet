@@ -51,6 +51,17 @@ pub fn Halves.aim(self, end: End) -> State {
   @zipper(end.other()).state().counterpart()
 }
 
+// Replaces the other half with this end's, turned end for end.
+pub fn Halves.mirrored_from(self, end: End) -> Halves {
+  claim result.half(end) == @half(end) and result.half(end.other()) == mirrored(@half(end))
+
+  if end == :bottom {
+    Halves { bottom: @bottom, top: mirrored(@bottom) }
+  } else {
+    Halves { bottom: mirrored(@top), top: @top }
+  }
+}
+
 // What the halves become after an edit at this end.
 pub fn Halves.settled(self, end: End) -> Halves {
   claim result

@@ -29,6 +29,7 @@ pub view Play(puzzle: Puzzle) {
       :turn => @playing.turn()
       :remove => @playing.remove()
       :switch_ends => @playing.go_to(@playing.end.other())
+      :mirror => @playing.mirror()
       :undo => @playing.undo()
       :redo => @playing.redo()
       :hint => @playing.step_hint()
