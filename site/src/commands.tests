@@ -49,3 +49,12 @@ test "each of a full set's letters adds its own segment, and with Shift adds it 
 
   expect listed_chain(tab) == "AaBbCcDdEe"
 }
+
+test "How to play explains both ends, and lists their keys" {
+  tab = open_tab("/")
+  tab.resize(1280, 800)
+  tab.press("?")
+  expect tab.texts(css("dialog ul strong"))
+    == ["Bottom and Top", "Meet in the middle.", "Join", "Mirror"]
+  expect tab.is_visible("Go to the other end") and tab.is_visible("Mirror this half")
+}

@@ -24,3 +24,12 @@
   .ends { flex-direction: row; align-items: start; justify-content: space-between; padding: 0.5rem; }
   button { padding-inline: 0.5rem; }
 }
+
+/* On a phone that's held sideways there's no cloth to spare, so they make a bar under the picture. */
+@media (max-height: 32rem) and (orientation: landscape) {
+  .ends { flex-direction: column-reverse; align-items: stretch; justify-content: flex-start; gap: 0; padding: 0; }
+  .panel, .offer { display: flex; align-items: center; width: auto; border-radius: 0; box-shadow: none; }
+  .panel { height: var(--ends-bar); }
+  .switch { display: flex; flex: 2; flex-direction: row-reverse; padding: 0; border: 0; }
+  .panel button, .offer p { flex: 1; min-width: 0; padding-inline: 0; }
+}

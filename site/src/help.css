@@ -2,7 +2,7 @@
 header { display: flex; align-items: center; justify-content: space-between; }
 h2 { margin: 0; font-size: 1.5rem; }
 h3 { margin: 0 0 0.3rem; }
-ol { display: grid; gap: 0.6rem; padding-left: 1.3rem; }
+ol, ul { display: grid; gap: 0.6rem; padding-left: 1.3rem; }
 li { margin: 0; }
 
 .turning {

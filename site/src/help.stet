@@ -38,6 +38,27 @@ pub view Help(on.close) {
       </li>
     </ol>
     <p>"Click a letter in your chain to turn or remove that segment, or drag it somewhere else."</p>
+    <section>
+      <h3>"Working from both ends"</h3>
+      <ul>
+        <li>
+          <strong>"Bottom and Top"</strong>
+          " choose your end. The top half grows down from the top stop, where a second slider matches the teeth downward. Your letters show both halves in finished order, with an arrow on those that are turned."
+        </li>
+        <li>
+          <strong>"Meet in the middle."</strong>
+          " A second line shows the tail that would meet the other half. Make your own tail match it, and the halves become one chain. A half that closes by itself wins too."
+        </li>
+        <li>
+          <strong>"Join"</strong>
+          " appears if you've gone past a meeting. It keeps the segments that meet, and drops the rest."
+        </li>
+        <li>
+          <strong>"Mirror"</strong>
+          " replaces the other half with this one, turned end for end."
+        </li>
+      </ul>
+    </section>
     <p class="muted">
       "This is a cousin of Post's correspondence problem, which no program can solve in general. A chain may be too long for a search to reach, so the workshop sometimes has to say “undecided”."
     </p>

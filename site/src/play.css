@@ -91,7 +91,8 @@ h1 { font-size: 1.7rem; }
 
 /* On a phone that's held sideways, the heading gives up its room to the segments. */
 @media (max-height: 32rem) and (orientation: landscape) {
-  .play { grid-template-columns: minmax(0, 1fr) min(28rem, 58%); }
+  .play { --ends-bar: 2.5rem; grid-template-columns: minmax(0, 1fr) min(28rem, 58%); }
+  .scene { margin-bottom: var(--ends-bar); }
   .heading { padding-block: 0.3rem 0; }
   h1 { font-size: 1.15rem; }
   .advice:not(:has(a)) { display: none; }

@@ -14,7 +14,7 @@
 .reading > :global(:is(a, button)) { flex: none; }
 
 /* Its teeth line up under those of the status line. */
-.aim { display: flex; align-items: center; min-height: 3.1rem; margin-top: -0.3rem; padding-inline: calc(0.9rem + 1px); border-radius: 0.7rem; background: var(--muted); }
+.aim { display: flex; align-items: center; min-height: 3.1rem; margin-top: -0.3rem; padding-inline: calc(0.9rem + 1px); border-radius: 0.7rem; background: #8881; }
 .aim strong { font-size: 0.8rem; font-weight: 500; line-height: 1.1rem; }
 
 .jammed { border-color: #d33; background: #dd333318; }

@@ -1,6 +1,6 @@
 import test_tabs { BoundingBox, BrowserTab, css, open_tab }
 import ./puzzle { Garment }
-import ./reading { add_chain }
+import ./reading { add_chain, add_halves, row_of_teeth }
 
 with test_tabs
 
@@ -75,4 +75,45 @@ test "with up to three segments, a small phone shows Turn and Remove through a w
   tab.press("t")
   tab.press("h")
   expect_tools_in_view(tab)
+}
+
+// Each of these has to be wholly in the window, and clear of all the others.
+fn expect_both_ends_in_view(tab: BrowserTab) {
+  boxes = tab.bounding_boxes(css(".ends button, .offer p, .reading, .aim, .piece, .tools button"))
+  for at, box in boxes {
+    expect box.x >= 0.0 and box.x + box.width <= 360.0 and box.y + box.height <= 640.0
+    for other in boxes[..at] {
+      expect box.x >= other.x + other.width
+        or other.x >= box.x + box.width
+        or box.y >= other.y + other.height
+        or other.y >= box.y + box.height
+    }
+  }
+
+  expect not tab.overflows_horizontally(css("html"))
+    and not tab.overflows_horizontally(css(".controls"))
+}
+
+test "a small phone shows an aim of 120 and Join, along with Turn and Remove" {
+  set_time_limit(120s)
+  tab = open_tab("/?set=r-rrrr")
+  tab.resize(360, 640)
+  add_halves(tab, "{"A".repeat(40)} a")
+  expect tab.is_visible("To meet the bottom: the right tape needs 120 teeth")
+  expect tab.is_visible("Your first 1 meets your last 1") and tab.is_enabled("Join")
+  expect_both_ends_in_view(tab)
+  tab.click(css(".aim .more"))
+  expect row_of_teeth(tab, "dialog") == "r".repeat(120)
+}
+
+test "a small phone has room for a jam at the top, the aim, a long hint and Join at once" {
+  tab = open_tab("/?puzzle=hoodie")
+  tab.resize(360, 640)
+  add_halves(tab, "BABaB Cbab")
+  add_chain(tab, "A")
+  tab.click("Segment 7: C")
+  tab.click("Turn")
+  tab.click("Hint")
+  expect tab.is_visible("Unjam") and tab.is_visible("Take back") and tab.is_visible("Join")
+  expect_both_ends_in_view(tab)
 }
