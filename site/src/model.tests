@@ -1,5 +1,5 @@
-// The rules once more, on plain text, for the page to be compared with. It's written from SPEC.md,
-// and calls none of the page's code, so that a slip there isn't repeated here.
+// The rules once more, on plain text, for the page to be compared with. It's written from SPEC.md
+// and the tickets, and calls none of the page's code, so that a slip there isn't repeated here.
 
 pub data Tapes { left: Text, right: Text }
 
@@ -69,55 +69,135 @@ pub fn meeting(set: Str, bottom: Str, top: Str) -> (Int, Int)? {
   none
 }
 
-// A game, whose chains are texts. `earlier` and `later` are what Undo and Redo bring back.
+// A step that Undo or Redo can go through, with the halves that doing so brings back.
+pub data Memory { bottom: Text, top: Text, was_at_top: Bool }
+
+// A game, whose halves are texts in finished order. `selected` counts through both of them, and
+// `stepped_at_top` is where the latest step to be made, undone or redone was made.
 pub data Game {
   set: Text,
-  chain: Text = "",
+  bottom: Text = "",
+  top: Text = "",
+  is_at_top: Bool = false,
+  stepped_at_top: Bool = false,
   selected: Int? = none,
   best: Int? = none,
-  earlier: List<Text> = [],
-  later: List<Text> = [],
+  earlier: List<Memory> = [],
+  later: List<Memory> = [],
 }
 
-pub fn Game.tapes(self) -> Tapes { Tapes(@set, @chain) }
+fn backward(text: Str) -> Text { text.bytes.reversed().utf8_lossy() }
 
-pub fn Game.would_jam(self, letter: Str) -> Bool { Tapes(@set, @chain + letter).is_jammed() }
+fn turned(chain: Str) -> Text { chain.bytes.reversed().map(code => code ^ 32).utf8_lossy() }
 
-pub fn Game.change_to(edit self, take chain: Text) {
-  @earlier.push(@chain)
+// A half's teeth, in the order that its slider comes to them.
+fn read_from(set: Str, half: Str, is_top: Bool) -> Tapes {
+  tapes = Tapes(set, half)
+  if is_top { Tapes { left: backward(tapes.left), right: backward(tapes.right) } } else { tapes }
+}
+
+pub fn Game.half(self) -> Str {
+  if @is_at_top { @top } else { @bottom }
+}
+
+pub fn Game.tapes(self) -> Tapes { read_from(@set, @half(), @is_at_top) }
+
+pub fn Game.other_tapes(self) -> Tapes {
+  read_from(@set, if @is_at_top { @bottom } else { @top }, not @is_at_top)
+}
+
+pub fn Game.is_closed(self) -> Bool { Tapes(@set, @bottom).is_closed() }
+
+pub fn Game.with_added(self, letter: Str) -> Text {
+  if @is_at_top { "{letter}{@top}" } else { "{@bottom}{letter}" }
+}
+
+pub fn Game.would_jam(self, letter: Str) -> Bool {
+  read_from(@set, @with_added(letter), @is_at_top).is_jammed()
+}
+
+pub fn Game.go_to(edit self, is_top: Bool) {
+  if @is_at_top != (is_top and not @is_closed()) {
+    @is_at_top = not @is_at_top
+    @selected = none
+  }
+}
+
+// Takes one step, which may be another tab's.
+pub fn Game.step_to(edit self, take bottom: Text, take top: Text, was_at_top: Bool) {
+  @earlier.push(Memory { bottom: @bottom, top: @top, was_at_top })
   @later.clear()
-  @chain = chain
+  @bottom = bottom
+  @top = top
   @selected = none
-  if @tapes().is_closed() { @best = min(@chain.size, @best else @chain.size) }
+  @stepped_at_top = was_at_top
+  if @is_closed() { @best = min(@bottom.size, @best else @bottom.size) }
+  @go_to(@is_at_top)
+}
+
+pub fn Game.edit_to(edit self, take bottom: Text, take top: Text) {
+  for chain in [bottom + top, if @is_at_top { top } else { bottom }] {
+    if Tapes(@set, chain).is_closed() { return @step_to(chain, "", @is_at_top) }
+  }
+
+  @step_to(bottom, top, @is_at_top)
+}
+
+pub fn Game.change_to(edit self, take half: Text) {
+  if @is_at_top { @edit_to(@bottom, half) } else { @edit_to(half, @top) }
+}
+
+// The place in the player's half that Turn and Remove act on.
+fn Game.target(self) -> Int {
+  if @is_at_top { @selected.map(at => at - @bottom.size) else 0 } else { @selected else (@bottom.size - 1) }
 }
 
 pub fn Game.turn(edit self) {
-  selected = copy @selected
-  at = selected else (@chain.size - 1)
-  @change_to("{@chain[..at]}{Char(@chain[at] ^ 32)}{@chain[at + 1..]}")
-  @selected = selected
+  (selected, was_at_top) = (copy @selected, copy @is_at_top)
+  (half, at) = (@half(), @target())
+  @change_to("{half[..at]}{turned(half[at..at + 1])}{half[at + 1..]}")
+  if @is_at_top == was_at_top { @selected = selected }
 }
 
 pub fn Game.remove(edit self) {
-  at = @selected else (@chain.size - 1)
-  @change_to(@chain[..at] + @chain[at + 1..])
+  (half, at) = (@half(), @target())
+  @change_to(half[..at] + half[at + 1..])
 }
 
 pub fn Game.unjam(edit self) {
-  var count = @chain.size
-  while Tapes(@set, @chain[..count]).is_jammed() { count -= 1 }
+  var half: Text = @half()
+  while read_from(@set, half, @is_at_top).is_jammed() {
+    half = if @is_at_top { half[1..] } else { half[..half.size - 1] }
+  }
 
-  @change_to(@chain[..count])
+  @change_to(half)
+}
+
+pub fn Game.mirror(edit self) {
+  @selected = none
+  if @top == turned(@bottom) { return }
+  if @is_at_top { @edit_to(turned(@top), @top) } else { @edit_to(@bottom, turned(@bottom)) }
+}
+
+pub fn Game.meeting(self) -> (Int, Int)? { meeting(@set, @bottom, @top) }
+
+// Brings back a memory, and returns the one that would reverse that.
+fn Game.recall(edit self, take memory: Memory) -> Memory {
+  left_behind = Memory { bottom: @bottom, top: @top, was_at_top: memory.was_at_top }
+  @bottom = memory.bottom
+  @top = memory.top
+  @selected = none
+  @stepped_at_top = memory.was_at_top
+  @go_to(memory.was_at_top)
+  left_behind
 }
 
 pub fn Game.undo(edit self) {
-  chain = @earlier.pop() else return
-  @later.push(replace(edit @chain, chain))
-  @selected = none
+  undone = @recall(@earlier.pop() else return)
+  @later.push(undone)
 }
 
 pub fn Game.redo(edit self) {
-  chain = @later.pop() else return
-  @earlier.push(replace(edit @chain, chain))
-  @selected = none
+  redone = @recall(@later.pop() else return)
+  @earlier.push(redone)
 }

@@ -3,7 +3,7 @@ import random
 import test_tabs { BrowserTab, css, open_tab, wait }
 import ./model { Game, Tapes, letters_of, shape_name }
 import ./reading {
-  Mark, add_chain, hidden_teeth, listed_chain, marks, piece_name, place, row_of_teeth,
+  Mark, add_chain, chosen_end, hidden_teeth, listed_halves, marks, piece_name, place, row_of_teeth,
   slider_height,
 }
 
@@ -15,7 +15,7 @@ fn open_quietly(address: Str) -> BrowserTab {
   tab
 }
 
-fn expect_status(tab: BrowserTab, tapes: Tapes) {
+fn expect_status(tab: BrowserTab, tapes: Tapes, is_at_top: Bool = false) {
   row = tapes.joined()
   behind = if tapes.left.size < tapes.right.size { "left" } else { "right" }
   tail = tapes.needs(behind)
@@ -24,11 +24,12 @@ fn expect_status(tab: BrowserTab, tapes: Tapes) {
     ["Zipped!", "All {row} pairs of teeth match."]
   } else if tapes.is_jammed() {
     [
-      "Jammed at tooth {row + 1}",
+      "Jammed at tooth {row + 1}{if is_at_top { " from the top" } else { "" }}",
       "It's {shape_name(tapes.left[row])} against {shape_name(tapes.right[row])}.",
     ]
   } else if tapes.left == "" {
-    ["Pick a segment to begin.", "Teeth are read from the bottom up."]
+    way = if is_at_top { "top down" } else { "bottom up" }
+    ["Pick a segment to begin.", "Teeth are read from the {way}."]
   } else {
     [
       "The {behind} tape needs {tail.size} {if tail.size == 1 { "tooth" } else { "teeth" }}",
@@ -121,9 +122,26 @@ test "a tail that's too long for the view is outlined from the slider up, and to
 
 // A segment that's picked at random nearly always jams, so `add_fitting` picks among those that
 // don't.
-type Step = add | add_fitting | select | turn | remove | unjam | undo | redo | start_over | reload
+type Step =
+  | add
+  | add_fitting
+  | select
+  | turn
+  | remove
+  | unjam
+  | undo
+  | redo
+  | start_over
+  | reload
+  | switch_ends
+  | mirror
+  | join
 
-const likely_steps: List<Step> = Step.all + List.filled(5, Step.add_fitting) + [:select, :undo]
+const bottom_steps: List<Step> =
+  Step.all[..Int(Step.switch_ends)] + List.filled(5, Step.add_fitting) + [:select, :undo]
+
+const both_end_steps: List<Step> =
+  bottom_steps + List.filled(4, Step.switch_ends) + [:mirror, :join, :join, :add, :undo]
 
 // Presses a button, which has to be disabled just when it has nothing to do.
 fn press(tab: BrowserTab, button: Str, can_act: Bool) -> Bool {
@@ -132,51 +150,102 @@ fn press(tab: BrowserTab, button: Str, can_act: Bool) -> Bool {
   can_act
 }
 
-fn take_step(tab: BrowserTab, edit game: Game, edit rng: random.Rng) {
-  has_chain = game.chain != ""
+fn take_step(tab: BrowserTab, edit game: Game, likely_steps: [Step], edit rng: random.Rng) {
+  chain = game.bottom + game.top
+  has_half = game.half() != ""
   step = likely_steps[rng.below(likely_steps.size)]
   match step {
     :add | :add_fitting => {
       letters = letters_of(game.set).filter(letter => step == :add or not game.would_jam(letter))
       if letters.is_empty() { return }
       letter = letters[rng.below(letters.size)]
-      if press(tab, "Add {piece_name(letter)}", not game.tapes().is_closed()) {
-        game.change_to(game.chain + letter)
+      if press(tab, "Add {piece_name(letter)}", not game.is_closed()) {
+        game.change_to(game.with_added(letter))
       }
     }
-    :select => if has_chain {
-      at = rng.below(game.chain.size)
-      tab.press_in("Segment {at + 1}: {piece_name(game.chain[at..at + 1])}", "enter")
+    :select => if chain != "" {
+      at = rng.below(chain.size)
+      tab.press_in("Segment {at + 1}: {piece_name(chain[at..at + 1])}", "enter")
+      game.go_to(at >= game.bottom.size)
       game.selected = if game.selected == at { none } else { at }
     }
-    :turn => if press(tab, "Turn", has_chain) { game.turn() }
-    :remove => if press(tab, "Remove", has_chain) { game.remove() }
+    :turn => if press(tab, "Turn", has_half) { game.turn() }
+    :remove => if press(tab, "Remove", has_half) { game.remove() }
     :unjam => if game.tapes().is_jammed() {
       tab.click("Unjam")
       game.unjam()
     }
     :undo => if press(tab, "Undo", not game.earlier.is_empty()) { game.undo() }
     :redo => if press(tab, "Redo", not game.later.is_empty()) { game.redo() }
-    :start_over => if press(tab, "Start over", has_chain) { game.change_to("") }
+    :start_over => if press(tab, "Start over", chain != "") { game.edit_to("", "") }
     :reload => {
       tab.reload()
-      game = Game { set: game.set, chain: game.chain, best: game.best }
+      game = Game { set: game.set, bottom: game.bottom, top: game.top, best: game.best }
+    }
+    :switch_ends => if press(
+      tab,
+      if game.is_at_top { "Bottom" } else { "Top" },
+      not game.is_closed(),
+    ) {
+      game.go_to(not game.is_at_top)
+    }
+    :mirror => if press(tab, "Mirror", has_half and not game.is_closed()) { game.mirror() }
+    :join => if game.meeting() is some((first, last)) {
+      tab.click("Join")
+      game.edit_to(game.bottom[..first], game.top[game.top.size - last..])
     }
   }
 }
 
+fn expect_aim(tab: BrowserTab, game: Game) {
+  other = if game.is_at_top { "bottom" } else { "top" }
+  tapes = game.other_tapes()
+  lines = tab.texts(css(".aim strong"))
+  (side, lacking) = if tapes.needs("left") == "" { ("left", "right") } else { ("right", "left") }
+  teeth = tapes.needs(lacking).bytes.reversed().map(shape_name)
+  if tapes.is_jammed() {
+    expect lines == ["The {other} is jammed."]
+  } else if tapes.left == "" {
+    expect lines.all(line => line == "The {other} is empty.")
+  } else {
+    expect lines
+      == ["To meet the {other}: the {side} tape needs {teeth.size.with_noun("tooth", "teeth")}"]
+    expect tab.attribute(css(".aim .teeth"), "aria-label") == teeth.join(", ")
+  }
+}
+
+// All that's said in words and letters.
+fn expect_told(tab: BrowserTab, game: Game) {
+  expect listed_halves(tab) == "{game.bottom} {game.top}"
+  expect chosen_end(tab) == if game.is_at_top { "Top" } else { "Bottom" }
+  expect_status(tab, game.tapes(), is_at_top: game.is_at_top)
+  expect_aim(tab, game)
+  expect tab.texts(css(".offer p")).first() == game.meeting().map(
+    ((
+      first,
+      last,
+    )) => "Your first {first} {if first == 1 { "meets" } else { "meet" }} your last {last}"
+  )
+}
+
 fn expect_game(tab: BrowserTab, game: Game) {
-  expect listed_chain(tab) == game.chain
+  expect_told(tab, game)
   expect tab.texts(css(".misfit"))
     == letters_of(game.set)
       .filter(letter => game.would_jam(letter))
       .map(letter => piece_name(letter))
   expect tab.texts(css(".record"))[0].cut_text("Your best: ").1 == game.best.map(best => "{best}")
-  expect_status(tab, game.tapes())
-  expect_climb(tab, game.tapes())
+  tapes = game.tapes()
+  expect_climb(tab, tapes)
 
   // The view leaves the slider to show a selected segment.
-  if game.selected is none { expect_picture(tab, game.tapes()) }
+  if game.selected is not none { return }
+
+  // The top is read as it is before its half turn, which swaps the tapes. stage.tests sees that.
+  expect_picture(
+    tab,
+    if game.is_at_top { Tapes { left: tapes.right, right: tapes.left } } else { tapes },
+  )
 }
 
 // Chains of the first set often close, and the second has as many segments as a set can.
@@ -194,7 +263,29 @@ test "random edits to each puzzle leave the page agreeing with the model" {
   tab.click("Dim what would jam")
   var game = Game { set }
   for _ in 0..30 {
-    take_step(tab, edit game, edit rng)
+    take_step(tab, edit game, bottom_steps, edit rng)
+    expect_game(tab, game)
+  }
+
+  expect tab.count(css(".aim, .gap")) == 0
+}
+
+// Halves of the first three sets often meet.
+const sets_for_both_ends: List<Text> = [
+  "r-rr.rr-rrr.r-rrr", "r-rd.d-dd", "srd-s.r-rdr", "dd-s.rsr-r.srs-dd",
+]
+
+test "random edits at both ends leave the page agreeing with the model" {
+  set_time_limit(120s)
+  seed = each(0..8)
+  set = sets_for_both_ends[seed % sets_for_both_ends.size]
+  var rng = random.new(seed)
+  tab = open_quietly("/?set={set}")
+  tab.set_frame_rate(20)
+  tab.click("Dim what would jam")
+  var game = Game { set }
+  for _ in 0..45 {
+    take_step(tab, edit game, both_end_steps, edit rng)
     expect_game(tab, game)
   }
 }
@@ -202,19 +293,21 @@ test "random edits to each puzzle leave the page agreeing with the model" {
 // Each tab has its own history, in which a change that the other makes is one more step.
 test "two tabs that take random turns on a puzzle always show, and keep, the same chain" {
   set_time_limit(120s)
-  seed = each(0..4)
+  seed = each(0..7)
   var rng = random.new(seed)
-  garment = Garment.all[seed]
+  garment = Garment.all[seed % 4]
+  steps = if seed < 4 { bottom_steps } else { both_end_steps }
   tabs = [open_quietly("/?puzzle={garment.name}"), open_tab("/?puzzle={garment.name}")]
   var games = [Game { set: garment.set }; 2]
   for _ in 0..40 {
     player = rng.below(2)
-    take_step(tabs[player], edit games[player], edit rng)
-    chain = copy games[player].chain
-    if games[1 - player].chain != chain { games[1 - player].change_to(chain) }
-    for tab in tabs {
-      expect listed_chain(tab) == chain
-      expect_status(tab, Tapes(garment.set, chain))
+    take_step(tabs[player], edit games[player], steps, edit rng)
+    played = copy games[player]
+    edit other = games[1 - player]
+    if (other.bottom, other.top) != (played.bottom, played.top) {
+      other.step_to(played.bottom, played.top, played.stepped_at_top)
     }
+
+    for at, tab in tabs { expect_told(tab, games[at]) }
   }
 }
