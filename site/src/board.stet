@@ -74,6 +74,9 @@ pub fn Board.depth_of(self, at: Size) -> Size {
 pub fn Board.after(self, end: End, change: Change) -> Board {
   spec before = @halves()
 
+  // Whatever the change was, it never leaves halves that should have become one.
+  claim result.halves().settled(end) == result.halves()
+
   // So Join, which keeps the parts that meet, makes them the chain.
   claim if change is :keep(first, last)
       and first <= before.bottom.size
@@ -151,6 +154,10 @@ fn Board.apply(edit self, end: End, change: Change) {
 
 // The change that cuts the half at this end back to `count` segments, and leaves the other alone.
 pub fn Board.cutting_back(self, end: End, count: Size) -> Change {
+  claim result is :keep(first, last)
+    and (if end == :bottom { first } else { last }) == count
+    and (if end == :bottom { last } else { first }) == @halves().half(end.other()).size
+
   if end == :bottom { :keep(count, @links.size - @gap) } else { :keep(@gap, count) }
 }
 

@@ -76,6 +76,11 @@ pub fn Halves.settled(self, end: End) -> Halves {
   // Nothing of the player's is ever moved or dropped, except to win.
   claim result == self or (is_solution(result.bottom) and result.top.is_empty())
 
+  // No half is left closed with another beside it, so a win is always the whole of what's listed.
+  claim if not is_solution(@half(end.other())) {
+    not is_solution(result.top) and (result.top.is_empty() or not is_solution(result.bottom))
+  }
+
   // Without a top half, there's nothing to settle.
   claim if @top.is_empty() { result == self }
 

@@ -57,6 +57,11 @@ pub fn hint_at(puzzle: Puzzle, progress: Progress, halves: Halves, end: End) -> 
     }
   }
 
+  claim if end == :top and missing is none {
+    seen = hint(puzzle, progress, mirrored(halves.top), end: :top)
+    if seen is :go_on(_) { result is :go_on(_) } else { result == seen }
+  }
+
   if end == :top or not halves.top.is_empty() {
     if halves.missing_piece(puzzle.pieces) is some(piece) { return :go_on([piece]) }
   }

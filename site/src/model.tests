@@ -93,7 +93,11 @@ fn turned(chain: Str) -> Text { chain.bytes.reversed().map(code => code ^ 32).ut
 // A half's teeth, in the order that its slider comes to them.
 fn read_from(set: Str, half: Str, is_top: Bool) -> Tapes {
   tapes = Tapes(set, half)
-  if is_top { Tapes { left: backward(tapes.left), right: backward(tapes.right) } } else { tapes }
+  if is_top {
+    Tapes { left: backward(tapes.left), right: backward(tapes.right) }
+  } else {
+    tapes
+  }
 }
 
 pub fn Game.half(self) -> Str {
@@ -149,7 +153,11 @@ pub fn Game.change_to(edit self, take half: Text) {
 
 // The place in the player's half that Turn and Remove act on.
 fn Game.target(self) -> Int {
-  if @is_at_top { @selected.map(at => at - @bottom.size) else 0 } else { @selected else (@bottom.size - 1) }
+  if @is_at_top {
+    @selected.map(at => at - @bottom.size) else 0
+  } else {
+    @selected else (@bottom.size - 1)
+  }
 }
 
 pub fn Game.turn(edit self) {

@@ -51,6 +51,9 @@ pub fn aim_headline(aim: State, other: End) -> Text {
 }
 
 pub fn meeting_text(meeting: Meeting) -> Text {
+  claim result.starts_with("Your first {meeting.first} ")
+    and result.ends_with(" your last {meeting.last}")
+
   verb = if meeting.first == 1 { "meets" } else { "meet" }
   "Your first {meeting.first} {verb} your last {meeting.last}"
 }
