@@ -14,7 +14,7 @@ It's written in Stet, and needs Node 22.15 or later to build. Stet's pages are e
 - **Turn** and **Remove** act on the last segment, or on the one whose letter you've clicked. Drag a letter to move it.
 - **Hint** names a next segment, or says how many to take back.
 - The **Workshop** searches a set as you design it, and **Surprise me** invents one that closes. A set has up to five segments, with one to four teeth on a tape. Its **Undo** brings back any design that was replaced, until the page is reloaded. A saved design that can't be read gives way to the one that a newcomer gets.
-- With the sound on, each pair that the slider climbs past plays its shape's note, a jam plays a low note, and closing plays a fanfare. On the way down, the slider plays the pair that it comes to.
+- With the sound on, each pair that the slider climbs past plays its shape's note, a jam plays a low note, and closing plays a fanfare. On the way back, the slider plays the pair that it comes to. Only the slider at your end is heard.
 
 Your chains and best results are kept in the browser. Two tabs on the same puzzle show the same chain, and Undo in either can take back what the other did.
 
@@ -22,7 +22,7 @@ Your chains and best results are kept in the browser. Two tabs on the same puzzl
 
 - A chain has a bottom half, which grows up, and a top half, which grows down from the top stop. **Bottom** and **Top** (key S) choose your end. The picture, the status line, the tray and the tools are for the half that you're at, whose last segment is the one next to the gap. At the top, teeth are matched downward, and segments are drawn and named as they'll lie in the finished zipper.
 - The list of letters has both halves in finished order, with the gap marked. Clicking a letter goes to its end, and dragging stays within a half. A turned letter is upside down, and has a small arrow too.
-- **The aim,** under the status line, is the tail that would meet the other half, read from your end. If that half is jammed, it says so instead.
+- **The aim,** under the status line, is the tail that would meet the other half, read from your end. If that half is jammed, it says so instead. Once the line has appeared, it keeps its room until you leave the puzzle, so that the buttons below stay still.
 - **Closing.** After an edit, the halves become one chain if the bottom followed by the top closes. Failing that, if the half that you're at closes by itself, it becomes the chain and the other is dropped. Either is a win, which leaves you at the bottom with the top empty. Top and Mirror are disabled while it's closed.
 - **Join** is offered whenever a start of the bottom and an ending of the top would close, with at least one segment from each. It takes the shortest such chain, on a tie the one with more of the bottom, and drops the rest.
 - **Mirror** (key M) replaces the other half with this one, turned end for end. It's disabled while this half is empty.
@@ -44,18 +44,23 @@ Your chains and best results are kept in the browser. Two tabs on the same puzzl
 These are proved, for every chain and set:
 
 - **Closing.** The zipper closes exactly when its two complete lists of teeth are identical and not empty.
-- **The slider** joins every pair of teeth up to the first mismatch or the end of a tape, and no more.
+- **Two halves** become one chain exactly as "From both ends" says, after any edit, Join or Mirror. That never moves or drops a segment except to leave a chain whose two lists of teeth are identical and not empty, and it changes nothing while the top is empty.
+- **The slider** joins every pair of teeth up to the first mismatch or the end of a tape, and no more. The second one does the same from the top down.
 - **The tail** is exactly what the shorter side lacks, and nothing that's added after a jam can close the zipper.
+- **The aim** has a tail just when the other half does, and the halves close exactly when your own tail is that one.
+- **Join** finds a meeting exactly when there is one. No other is shorter, or as short with more of the bottom, and keeping its two parts makes them the chain.
+- **Mirror** keeps this half, and makes the other its reverse with each segment turned.
 - **The status line's count** is the tail's length. However many teeth its row has room for, those to be shown and those to be called hidden add up to the tail, and none is hidden if they all fit. Measuring that room is only tested.
 - **Turning** a segment swaps and reverses its tapes, and turning it twice changes nothing.
-- **Editing.** A chain holds only its puzzle's segments. Adding, turning, removing, moving and cutting back each do just that, and leave the other segments as they were. Unjam keeps the longest start of the chain that isn't jammed.
+- **Editing.** A chain holds only its puzzle's segments. Adding, turning, removing, moving and cutting back each do just that, and leave the other segments as they were, each in its own half. Unjam keeps the longest start of the bottom that isn't jammed. At the top it does that to the half's mirror, and that this keeps the longest ending is only tested.
 - **A search's answers.** A chain that it finds does close, and uses only the set's segments. No shorter one closes, unless its tail passes 64 teeth, which takes at least 44 segments. It says "can never close" only if no chain of any length does.
 - **"Undecided."** A homemade set is left undecided only if more than 20,000 tails come before any solution whose tail stays within 64 teeth, or if it has no such solution and its tail can pass 64.
 - **Hints.** A segment that a hint suggests begins a way to close the zipper, and there's a way on from wherever a hint says to go back to. With any more segments kept, the chain either can't close or passes the limits of a hint's search. A supplied puzzle always has such a hint, and so does any set that you've closed.
+- **Hints with two halves.** If one segment would close the halves, a hint names the first such in the tray, unless you're at the bottom with the top empty. Otherwise what's said of hints here holds for your half, which at the top is taken as its mirror. A chain closes just when its mirror does, and the segments that a hint names at the top do close that half.
 - **A hint with no way on.** On a set that might close, that happens only when every start of your chain either can't close or passes those limits. It's "Undecided" only if your whole chain passes them, and a jammed chain is always said to be one that can't close.
 - **Supplied puzzles.** Opening one gives a puzzle with its name, its set and its known solution.
 - **Surprise me** gives three segments that close. They have a solution that uses all three, is at least eight long, and is a shortest one in the search's sense.
-- **Bests.** Whatever text was saved, a best is the length of a chain that closes that puzzle. Recording a chain keeps it as the draft, makes it the best just when it closes and is shorter than any best so far, and leaves other puzzles alone. So no best gets worse.
+- **Bests.** Whatever text was saved, a best is the length of a chain that closes that puzzle. Recording keeps both halves as the draft, makes the bottom the best just when it closes and is shorter than any best so far, and leaves other puzzles alone. So no best gets worse.
 - **Notation.** A set or a chain that's written for a link or for saving reads back the same.
 - **The workshop's link.** Whatever text was saved as the design, the design that's chosen for the top bar's link is one that opens a workshop. It's the saved one whenever that can be read.
 - **Silence.** Every note is played through one function, which asks whether the sound is on at that moment, and starts it only if so. That the answer follows the switch is only tested. A note that has already begun dies away by itself.
@@ -66,7 +71,7 @@ Apart from that rule of silence, the proofs stop at the plain functions. They do
 These are checked as the page runs, and panic if they fail:
 
 - Each time that a supplied puzzle is opened, its solution is put to the closing rule. That's why it's known to be one.
-- A segment that's added, or a chain that's recorded, has to be the puzzle's own, and an edit has to name a place in the chain.
+- A segment that's added, or a chain that's recorded, has to be the puzzle's own, and an edit has to name a place in the chain. A move has to stay within its half.
 - A homemade set has to have one to five segments, lettered in order.
 
 These are only tested:
@@ -76,12 +81,13 @@ These are only tested:
 - That following hints one after another reaches the end.
 - That a hint's words, the heading and the badge give the right segment and the right numbers.
 - What the page draws and says. The status line, the teeth, the outlines, the jam's mark and the slider's height are compared with a plain model at each step of all twelve solutions, and after each of 30 random moves on each of 14 sets. The slider is watched as it climbs, to see that it's never drawn past a mismatch.
-- That the buttons make the right edits, and selecting, undo, redo and reloading, by those same random moves, in one tab and shared between two. Keys, dragging and addresses have only fixed examples.
+- The same at both ends, along with the dimming, the aim and Join's offer, after each of 45 random moves in 8 games. That the top's picture is the right way round has only fixed examples.
+- That the buttons make the right edits, and selecting, switching ends, undo, redo and reloading, by those same random moves, in one tab and shared between two. Keys, dragging, addresses and saves from before there were halves have only fixed examples.
 - That each of the workshop's controls changes just its own part of a design, and that Undo and Redo go through every design, by random clicks.
 - That the status line's teeth are whole, fill its row and move no button, for tails of up to 56 in six windows, and for one tail at 57 widths. Opening the whole tail has only fixed examples.
-- That the tray's buttons are all one size, with each segment next to its turned self, for one to five segments in 48 windows from 360 wide upward. With up to three segments, Turn and Remove show at 360 by 640.
+- That the tray's buttons are all one size, with each segment next to its turned self, for one to five segments in 48 windows from 360 wide upward. With up to three segments, Turn and Remove show at 360 by 640, and in two examples so do the aim, the switch and Join.
 - That Workshop in the top bar follows that link, with saved settings that are damaged at random.
-- That each pair that the slider climbs past plays its shape's note, once and in order, even when the slider jumps.
+- That each pair that the slider climbs past plays its shape's note, once and in order, even when the slider jumps, and that switching ends plays nothing.
 - That a jam plays the low note and only closing plays the fanfare, and that the switch brings silence, at random moments and from either of two tabs.
 
 The tests listen to a fake speaker, so none hears what the browser's own audio makes of a note.
@@ -95,10 +101,10 @@ It's all in site/src, with each file's tests and styles beside it. model.tests h
 
 | | Files |
 |-|-|
-| The rules | segment, zipper, tail, search, hint, puzzle |
+| The rules | segment, zipper, halves, meeting, tail, search, hint, puzzle |
 | What the search's limits mean, for its claims | reach |
 | Other plain code | board, sketch, notation, progress, screen, geometry, camera, row, words, commands |
 | State | game, designs, motion, saved, sound, speaker |
-| Views | app, frame, play, stage, tape, teeth, tray, status, aids, strip, shelf, help, workshop, bench |
+| Views | app, frame, play, stage, tape, teeth, tray, status, aids, strip, ends, shelf, help, workshop, bench |
 
-The page uses Stet's look, icons, dialog, toasts, tooltips and shortcuts, with extra/sortable for the chain, and extra/undo for its history and the workshop's. It leaves out extra/zoomable, which pans over a fixed picture: here the view has to follow the slider by itself, and only the rows in view are drawn. It leaves out widgets/tabs too, since each screen has an address of its own.
+The page uses Stet's look, icons, dialog, toasts, tooltips and shortcuts, with extra/sortable for the chain, and extra/undo for its history and the workshop's. It leaves out extra/zoomable, which pans over a fixed picture: here the view has to follow the slider by itself, and only the rows in view are drawn. It leaves out widgets/tabs too, since each screen has an address of its own, and Bottom and Top have no panels: they change what the picture and the same controls act on.
