@@ -24,11 +24,18 @@ Your chains and best results are kept in the browser. Two tabs on the same puzzl
 - The list of letters has both halves in finished order, with the gap marked. Clicking a letter goes to its end, and dragging stays within a half. A turned letter is upside down, and has a small arrow too.
 - **The aim,** under the status line, is the tail that would meet the other half, read from your end. If that half is jammed, it says so instead. Once the line has appeared, it keeps its room until you leave the puzzle, so that the buttons below stay still.
 - **Closing.** After an edit, the halves become one chain if the bottom followed by the top closes. Failing that, if the half that you're at closes by itself, it becomes the chain and the other is dropped. Either is a win, which leaves you at the bottom with the top empty. Top and Mirror are disabled while it's closed.
-- **Join** is offered whenever a start of the bottom and an ending of the top would close, with at least one segment from each. It takes the shortest such chain, on a tie the one with more of the bottom, and drops the rest.
+- **Join** (key J) is offered whenever a start of the bottom and an ending of the top would close, with at least one segment from each. It takes the shortest such chain, on a tie the one with more of the bottom, and drops the rest.
 - **Mirror** (key M) replaces the other half with this one, turned end for end. It's disabled while this half is empty.
 - **Hint** is for the half that you're at. But if one segment would make the two halves close, it names the first such in the tray. Switching ends puts a hint away.
 - There's one history. An edit and the closing that it causes are one step, and so are Join and **Start over**, which empties both halves. Switching ends isn't a step. Undo and Redo take you to the end where the step was made, unless that leaves the zipper closed.
 - Both halves are saved, and shared between tabs. Each tab keeps its own end, and opens at the bottom.
+
+### Loops
+
+- **A loop** is a run of segments after which the unmatched teeth are just what they were before it: the same shapes, in the same order, on the same tape. The top is read from the top down.
+- When one can be cut out of the half that you're at, the line over the tools says so, as in "A loop of 4 segments", and its letters are marked. Of several, it's the one that's completed first, counting from your half's stop. A jam further on doesn't prevent it, and nor does a closed zipper.
+- **Cut** (key X) takes out those segments, and leaves the rest in order, and the other half alone. Your half gets shorter, an open one keeps its tail, and a closed zipper stays closed, which may improve your best. It's one step for Undo. If a loop remains, that's offered next.
+- The offer never moves the tray or the tools, or hides the slider, Join or the badge. With no offer, X does nothing.
 
 ## Where the brief was open
 
@@ -38,6 +45,8 @@ Your chains and best results are kept in the browser. Two tabs on the same puzzl
 - **A Mirror that changes nothing** isn't a step.
 - **Another tab's step** was made at the end where that tab was, so undoing it takes you there. If it closes the zipper, you go to the bottom.
 - **A hint at the bottom, with the top empty,** is the one that it has always been, even where an earlier segment in the tray would close the zipper too.
+- **A start that closes by itself** is a loop, since no teeth are unmatched before it or after it. But the whole of a closed zipper is never offered, since cutting that would leave nothing closed.
+- **Cut keeps your tail, but not always Join.** A meeting that lay inside the loop goes with it, and Undo brings it back.
 
 ## The rules, and how they're kept
 
