@@ -100,6 +100,28 @@ fn read_from(set: Str, half: Str, is_top: Bool) -> Tapes {
   }
 }
 
+// What's left on the two tapes beyond the slider.
+fn Tapes.unmatched(self) -> (Text, Text) { (@left[@joined()..], @right[@joined()..]) }
+
+// Where the loop to offer begins and ends in a half, which is written in finished order.
+pub fn offered_loop(set: Str, half: Str, is_top: Bool) -> (Int, Int)? {
+  unmatched = List.filled_by(half.size + 1, count => {
+    part = if is_top { half[half.size - count..] } else { half[..count] }
+    read_from(set, part, is_top).unmatched()
+  })
+
+  for after in 1..=half.size {
+    for before in 0..after {
+      if unmatched[before] != unmatched[after] { continue }
+      (from, to) = if is_top { (half.size - after, half.size - before) } else { (before, after) }
+      rest = half[..from] + half[to..]
+      if Tapes(set, rest).is_closed() or not Tapes(set, half).is_closed() { return (from, to) }
+    }
+  }
+
+  none
+}
+
 pub fn Game.half(self) -> Str {
   if @is_at_top { @top } else { @bottom }
 }
