@@ -1,5 +1,6 @@
 // The chain that the player is building, and the ways to change it.
 import ./halves { End, Halves }
+import ./loops { Loop }
 import ./segment { Segment, both_ways }
 import ./tail { is_made_of }
 import ./zipper { closes }
@@ -15,6 +16,7 @@ pub type Change =
   | move(from: Size, to: Size)
   // Keeps this many of the bottom's first segments, and of the top's last.
   | keep(first: Size, last: Size)
+  | cut(Loop)
 
 // `segments` is the puzzle's set. The links before `gap` are the bottom half, and the rest the top.
 pub type Board {
@@ -70,6 +72,16 @@ pub fn Board.depth_of(self, at: Size) -> Size {
   if at < @gap { at } else { @links.size - 1 - at }
 }
 
+// The loop that's offered at this end, by its positions on the board.
+pub fn Board.loop_at(self, end: End) -> Loop? {
+  found = try loops.find(@halves().seen_from(end))
+  if end == :bottom {
+    found
+  } else {
+    Loop { from: @links.size - found.to, to: @links.size - found.from }
+  }
+}
+
 // The board after a change at one end, and any closing that the change causes.
 pub fn Board.after(self, end: End, change: Change) -> Board {
   spec before = @halves()
@@ -104,6 +116,7 @@ pub fn Board.after_mirror(self, end: End) -> Board {
 fn Board.apply(edit self, end: End, change: Change) {
   require change is not :add(piece) or both_ways(@segments).has(piece)
   require change is not :move(from, to) or @end_of(from) == @end_of(to)
+  require change is not :cut(run) or run.to <= @gap or run.from >= @gap
 
   spec before = old @links
   spec gap = old @gap
@@ -120,6 +133,7 @@ fn Board.apply(edit self, end: End, change: Change) {
     :move(from, to) => @links[to] == before[from] and @links.without(to) == before.without(from)
     :keep(first, last) =>
       @links == before[..min(first, gap)] + before[max(before.size - last, gap)..]
+    :cut(run) => @links == before[..run.from] + before[run.to..]
   }
 
   // A new link joins the half at this end, and no other ever crosses the gap.
@@ -128,6 +142,7 @@ fn Board.apply(edit self, end: End, change: Change) {
     :turn(_) | :move(_, _) => gap
     :remove(at) => if at < gap { gap - 1 } else { gap }
     :keep(first, _) => min(first, gap)
+    :cut(run) => if run.from < gap { gap - run.size() } else { gap }
   }
 
   match change {
@@ -148,6 +163,10 @@ fn Board.apply(edit self, end: End, change: Change) {
     :keep(first, last) => {
       @links.remove_range(min(first, @gap), max(@links.size - last, @gap))
       @gap = min(first, @gap)
+    }
+    :cut(run) => {
+      @links.remove_range(run.from, run.to)
+      if run.from < @gap { @gap -= run.size() }
     }
   }
 }
