@@ -4,13 +4,24 @@ import ./notation
 import ./segment { Segment }
 import ./words
 
-pub type Action = add(Segment) | turn | remove | switch_ends | mirror | undo | redo | hint | help
+pub type Action =
+  | add(Segment)
+  | turn
+  | remove
+  | switch_ends
+  | mirror
+  | cut
+  | undo
+  | redo
+  | hint
+  | help
 
 const editing: List<Command<Action>> = [
   Command { id: :turn, label: "Turn the last or selected segment", keys: "t" },
   Command { id: :remove, label: "Remove it", keys: "backspace" },
   Command { id: :switch_ends, label: "Go to the other end", keys: "s" },
   Command { id: :mirror, label: "Mirror this half", keys: "m" },
+  Command { id: :cut, label: "Cut out a loop", keys: "x" },
   Command { id: :undo, label: "Undo", keys: "mod+z" },
   Command { id: :redo, label: "Redo", keys: "mod+shift+z" },
   Command { id: :hint, label: "Ask for a hint, or follow it", keys: "h" },

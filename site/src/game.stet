@@ -38,6 +38,7 @@ pub helper game(puzzle: Puzzle) {
 
   pub live is_closed = @halves.zipper(:bottom).state() is :closed
   pub live offer = meeting.find(@halves)
+  pub live offered_loop = @board.loop_at(@end)
   pub live can_undo = @history.can_undo()
   pub live can_redo = @history.can_redo()
 
@@ -140,6 +141,10 @@ pub helper game(puzzle: Puzzle) {
 
   pub fn join() {
     if @offer is some(found) { cut(:keep(found.first, found.last)) }
+  }
+
+  pub fn cut_loop() {
+    if @offered_loop is some(run) { cut(:cut(run)) }
   }
 
   pub fn unjam() { keep(count_fitting(@halves.seen_from(@end))) }

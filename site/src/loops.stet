@@ -7,6 +7,8 @@ pub data Loop { from: Size, to: Size } where from < to
 
 pub fn Loop.size(self) -> Size { @to - @from }
 
+pub fn Loop.has(self, at: Size) -> Bool { @from <= at < @to }
+
 // The loop that's completed first. Every start's unmatched teeth are read off the whole chain's
 // tapes, since zipping up each start by itself would be too slow for a long chain.
 pub fn find(chain: [Segment]) -> Loop? {

@@ -1,9 +1,16 @@
 .strip { display: grid; gap: 0.6rem; align-content: start; }
-h2 { margin: 0; font-size: 1.15rem; }
+header { display: flex; align-items: center; contain: inline-size; }
+h2 { margin: 0; overflow: hidden; font-size: 1.15rem; text-overflow: ellipsis; white-space: nowrap; }
 h2 small { margin-left: 0.3rem; font: 400 0.85rem var(--font-sans); color: var(--muted-foreground); }
 .tools { display: flex; gap: 0.35rem; }
 .halves, .links { display: flex; flex-wrap: wrap; gap: 0.3rem; }
 .halves > :global(.links:not(:has(li))) { display: none; }
+
+/* The offer has no height of its own, so the tools stay where they are as it comes and goes. */
+.loop { display: flex; align-items: center; justify-content: end; gap: 0.4rem; height: 0; }
+.loop:has(p) { flex: 1 0 8.6rem; }
+.loop p { margin: 0 0 0 0.4rem; color: var(--primary-text); font-size: 0.8rem; font-weight: 600; line-height: 1.1; text-align: end; }
+.loop button { flex: none; height: 2rem; min-height: 0; padding: 0 0.7rem; }
 
 .gap {
   display: grid;
@@ -29,6 +36,11 @@ h2 small { margin-left: 0.3rem; font: 400 0.85rem var(--font-sans); color: var(-
 }
 
 .letter[aria-pressed="true"] { box-shadow: 0 0 0 2px var(--paper), 0 0 0 4px var(--foreground); }
+
+/* A loop's letters are hatched, and a dashed line for cutting along runs under them. */
+.looped { background: repeating-linear-gradient(135deg, #0006 0 2px, transparent 2px 5px), var(--dye); }
+.looped::after { content: ""; position: absolute; inset: auto -0.15rem -0.25rem; border-bottom: 3px dashed var(--foreground); pointer-events: none; }
+
 .letter span { transition: rotate 0.3s; }
 .turned { rotate: 180deg; }
 

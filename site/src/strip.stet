@@ -11,7 +11,10 @@ pub view Strip(game: game) {
   target = game.target.map(at => "segment {at + 1}") else "a segment"
 
   <section class="strip" aria-label="Your chain">
-    <h2>"Your chain " <small>{links.size.with_noun("segment", "segments")}</small></h2>
+    <header>
+      <h2>"Your chain " <small>{links.size.with_noun("segment", "segments")}</small></h2>
+      <LoopOffer game={game}/>
+    </header>
     <div class="tools">
       <button
         disabled={game.target is none}
@@ -64,6 +67,17 @@ pub view Strip(game: game) {
   </section>
 }
 
+view LoopOffer(game: game) {
+  <div class="loop" aria-live="polite">
+    if game.offered_loop is some(run) {
+      <p id="loop">{words.loop_text(run)}</p>
+      <button class="primary" data-tip="Take out the marked segments" on.click={game.cut_loop()}>
+        "Cut"
+      </button>
+    }
+  </div>
+}
+
 // Each half is a list of its own, so a letter can't be dragged across the gap.
 view Letters(game: game, end: End) {
   first = if end == :top { game.board.gap } else { 0 }
@@ -79,9 +93,12 @@ view Letters(game: game, end: End) {
   >
     view row(link) {
       at = game.board.links.find_where(other => other.id == link.id) else return
+      is_in_loop = game.offered_loop is some(run) and run.has(at)
       <button
         class="plain letter dye-{link.piece.label}"
+        class.looped={is_in_loop}
         aria-label="Segment {at + 1}: {words.piece_name(link.piece)}"
+        aria-describedby={if is_in_loop { "loop" } else { none }}
         aria-pressed={game.selected == at}
         on.click={game.select(at)}
       >

@@ -1,6 +1,7 @@
 // What the page says about segments and zippers.
 import ./halves { End }
 import ./hint { Hint }
+import ./loops { Loop }
 import ./meeting { Meeting }
 import ./notation
 import ./search { Verdict }
@@ -57,6 +58,8 @@ pub fn meeting_text(meeting: Meeting) -> Text {
   verb = if meeting.first == 1 { "meets" } else { "meet" }
   "Your first {meeting.first} {verb} your last {meeting.last}"
 }
+
+pub fn loop_text(run: Loop) -> Text { "A loop of {run.size()} segments" }
 
 pub fn record(verdict: Verdict, best: Size?) -> Text {
   claim (result == "This set can never close") == (verdict is :impossible)
