@@ -10,6 +10,7 @@ pub type Action =
   | remove
   | switch_ends
   | mirror
+  | join
   | cut
   | undo
   | redo
@@ -21,6 +22,7 @@ const editing: List<Command<Action>> = [
   Command { id: :remove, label: "Remove it", keys: "backspace" },
   Command { id: :switch_ends, label: "Go to the other end", keys: "s" },
   Command { id: :mirror, label: "Mirror this half", keys: "m" },
+  Command { id: :join, label: "Join the halves", keys: "j" },
   Command { id: :cut, label: "Cut out a loop", keys: "x" },
   Command { id: :undo, label: "Undo", keys: "mod+z" },
   Command { id: :redo, label: "Redo", keys: "mod+shift+z" },

@@ -1,5 +1,5 @@
 import test_tabs { css, open_tab }
-import ./reading { listed_chain }
+import ./reading { add_halves, listed_chain, listed_halves }
 
 with test_tabs
 
@@ -57,4 +57,21 @@ test "How to play explains both ends, and lists their keys" {
   expect tab.texts(css("dialog ul strong"))
     == ["Bottom and Top", "Meet in the middle.", "Join", "Mirror"]
   expect tab.is_visible("Go to the other end") and tab.is_visible("Mirror this half")
+}
+
+test "How to play explains loops, and lists the keys for Cut and Join" {
+  tab = open_tab("/")
+  tab.resize(1280, 800)
+  tab.press("?")
+  expect tab.has_text(css("dialog"), "A loop is a run of segments")
+  expect tab.is_visible("Cut out a loop") and tab.is_visible("Join the halves")
+}
+
+test "J joins the halves, and does nothing until they meet" {
+  tab = open_tab("/?puzzle=hoodie")
+  add_halves(tab, "BABaBa bab")
+  tab.press("j")
+  expect listed_halves(tab) == "BABaBa bab"
+  for key in ["shift+c", "j"] { tab.press(key) }
+  expect listed_halves(tab) == "BABaBcbab " and tab.is_visible("Zipped!")
 }

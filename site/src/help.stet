@@ -59,6 +59,14 @@ pub view Help(on.close) {
         </li>
       </ul>
     </section>
+    <section>
+      <h3>"Going round in a circle"</h3>
+      <p>
+        "A loop is a run of segments that leaves the unmatched teeth just as they were before it. When your half has one, its letters are hatched and underlined, and "
+        <strong>"Cut"</strong>
+        " takes them out. You keep your tail, and a closed zipper stays closed, with fewer segments."
+      </p>
+    </section>
     <p class="muted">
       "This is a cousin of Post's correspondence problem, which no program can solve in general. A chain may be too long for a search to reach, so the workshop sometimes has to say “undecided”."
     </p>

@@ -30,6 +30,7 @@ pub view Play(puzzle: Puzzle) {
       :remove => @playing.remove()
       :switch_ends => @playing.go_to(@playing.end.other())
       :mirror => @playing.mirror()
+      :join => @playing.join()
       :cut => @playing.cut_loop()
       :undo => @playing.undo()
       :redo => @playing.redo()
