@@ -1,6 +1,6 @@
 import test_tabs { BoundingBox, BrowserTab, css, open_tab }
 import ./puzzle { Garment }
-import ./reading { add_chain, add_halves, row_of_teeth }
+import ./reading { add_chain, add_halves, listed_halves, row_of_teeth }
 
 with test_tabs
 
@@ -77,17 +77,18 @@ test "with up to three segments, a small phone shows Turn and Remove through a w
   expect_tools_in_view(tab)
 }
 
+fn are_apart(a: BoundingBox, b: BoundingBox) -> Bool {
+  a.x >= b.x + b.width or b.x >= a.x + a.width or a.y >= b.y + b.height or b.y >= a.y + a.height
+}
+
 // Each of these has to be wholly in the window, and clear of all the others.
 fn expect_both_ends_in_view(tab: BrowserTab) {
-  boxes = tab.bounding_boxes(css(".ends button, .offer p, .reading, .aim, .piece, .tools button"))
+  boxes = tab.bounding_boxes(
+    css(".ends button, .offer p, .reading, .aim, .piece, .loop > *, .tools button")
+  )
   for at, box in boxes {
     expect box.x >= 0.0 and box.x + box.width <= 360.0 and box.y + box.height <= 640.0
-    for other in boxes[..at] {
-      expect box.x >= other.x + other.width
-        or other.x >= box.x + box.width
-        or box.y >= other.y + other.height
-        or other.y >= box.y + box.height
-    }
+    for other in boxes[..at] { expect are_apart(box, other) }
   }
 
   expect not tab.overflows_horizontally(css("html"))
@@ -116,4 +117,47 @@ test "a small phone has room for a jam at the top, the aim, a long hint and Join
   tab.click("Hint")
   expect tab.is_visible("Unjam") and tab.is_visible("Take back") and tab.is_visible("Join")
   expect_both_ends_in_view(tab)
+}
+
+test "a small phone shows Join, Cut, Turn and Remove at once" {
+  tab = open_tab("/?set=r-rr")
+  tab.resize(360, 640)
+  add_halves(tab, "AAaAA a")
+  tab.click("Bottom")
+  for button in ["Join", "Cut", "Turn", "Remove"] { expect tab.is_visible(button) }
+  expect_both_ends_in_view(tab)
+  tab.click("Cut")
+  expect listed_halves(tab) == "AAA a"
+  tab.press("j")
+  expect listed_halves(tab) == "Aa " and tab.is_visible("Zipped!")
+}
+
+// The slider, Join and the badge are all in the scene.
+test "in any window, the offer of a loop moves and covers nothing" {
+  set_time_limit(120s)
+  (address, halves) = each(
+    ("/?set=r-rr", "AAaAA a"),
+    ("/?set=r-rr.d-dd.s-ss.rd-d.ds-s", "{"A".repeat(120)}a"),
+    ("/?puzzle=hoodie", "BABaBcbaBAbab"),
+  )
+  tab = open_tab(address)
+  tab.click("Turn the sound off")
+  if halves.has(' ') { add_halves(tab, halves) } else { add_chain(tab, halves) }
+  tab.click("Bottom")
+  for (width, height) in [
+    (360, 640), (412, 915), (568, 320), (768, 1024), (844, 390), (1280, 800),
+  ] {
+    tab.resize(width, height)
+    tab.scroll_by(css(".controls"), 0.0, -10000.0)
+    offer = tab.bounding_boxes(css(".loop > *"))
+    expect offer.size == 2 and offer.all(box => box.x + box.width <= F64(width))
+    for other in tab.bounding_boxes(css(".scene, .ends, .aids, .strip h2, .tools")) {
+      expect offer.all(box => are_apart(box, other))
+    }
+
+    buttons = tab.bounding_boxes(css(".piece, .tools button"))
+    tab.press("x")
+    expect not tab.is_visible("Cut") and tab.bounding_boxes(css(".piece, .tools button")) == buttons
+    tab.press("ctrl+z")
+  }
 }
