@@ -211,6 +211,19 @@ pub fn Game.mirror(edit self) {
 
 pub fn Game.meeting(self) -> (Int, Int)? { meeting(@set, @bottom, @top) }
 
+// Where the loop to offer begins and ends, counting through both halves.
+pub fn Game.offered_loop(self) -> (Int, Int)? {
+  (from, to) = try offered_loop(@set, @half(), @is_at_top)
+  if @is_at_top { (@bottom.size + from, @bottom.size + to) } else { (from, to) }
+}
+
+// This isn't put to the closing rule, since it has to leave the other half alone.
+pub fn Game.cut(edit self) {
+  (from, to) = offered_loop(@set, @half(), @is_at_top) else return
+  rest = @half()[..from] + @half()[to..]
+  if @is_at_top { @step_to(@bottom, rest, true) } else { @step_to(rest, @top, false) }
+}
+
 // Brings back a memory, and returns the one that would reverse that.
 fn Game.recall(edit self, take memory: Memory) -> Memory {
   left_behind = Memory { bottom: @bottom, top: @top, was_at_top: memory.was_at_top }

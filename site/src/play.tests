@@ -3,8 +3,8 @@ import random
 import test_tabs { BrowserTab, css, open_tab, wait }
 import ./model { Game, Tapes, letters_of, shape_name }
 import ./reading {
-  Mark, add_chain, chosen_end, hidden_teeth, listed_halves, marks, piece_name, place, row_of_teeth,
-  slider_height,
+  Mark, add_chain, chosen_end, hidden_teeth, listed_halves, marked_letters, marks, piece_name,
+  place, row_of_teeth, slider_height,
 }
 
 with test_tabs
@@ -136,12 +136,16 @@ type Step =
   | switch_ends
   | mirror
   | join
+  | cut
 
 const bottom_steps: List<Step> =
   Step.all[..Int(Step.switch_ends)] + List.filled(5, Step.add_fitting) + [:select, :undo]
 
 const both_end_steps: List<Step> =
   bottom_steps + List.filled(4, Step.switch_ends) + [:mirror, :join, :join, :add, :undo]
+
+const circling_steps: List<Step> =
+  both_end_steps + List.filled(25, Step.add_fitting) + List.filled(8, Step.cut)
 
 // Presses a button, which has to be disabled just when it has nothing to do.
 fn press(tab: BrowserTab, button: Str, can_act: Bool) -> Bool {
@@ -194,6 +198,10 @@ fn take_step(tab: BrowserTab, edit game: Game, likely_steps: [Step], edit rng: r
       tab.click("Join")
       game.edit_to(game.bottom[..first], game.top[game.top.size - last..])
     }
+    :cut => {
+      tab.press("x")
+      game.cut()
+    }
   }
 }
 
@@ -214,12 +222,20 @@ fn expect_aim(tab: BrowserTab, game: Game) {
   }
 }
 
+fn expect_loop(tab: BrowserTab, game: Game) {
+  (from, to) = game.offered_loop() else (0, 0)
+  offer: List<Text> = if from == to { [] } else { ["A loop of {to - from} segments", "Cut"] }
+  expect tab.texts(css(".loop > *")) == offer
+  expect marked_letters(tab) == List.filled_by(to - from, at => from + at + 1)
+}
+
 // All that's said in words and letters.
 fn expect_told(tab: BrowserTab, game: Game) {
   expect listed_halves(tab) == "{game.bottom} {game.top}"
   expect chosen_end(tab) == if game.is_at_top { "Top" } else { "Bottom" }
   expect_status(tab, game.tapes(), is_at_top: game.is_at_top)
   expect_aim(tab, game)
+  expect_loop(tab, game)
   expect tab.texts(css(".offer p")).first() == game.meeting().map(
     ((
       first,
@@ -290,15 +306,38 @@ test "random edits at both ends leave the page agreeing with the model" {
   }
 }
 
+// Chains of these sets often go round in a circle.
+const sets_with_loops: List<Text> = ["r-rr.d-dd", "r-rr.rr-rrr.r-rrrr"]
+
+test "random edits and cuts at both ends leave the page agreeing with the model" {
+  set_time_limit(120s)
+  seed = each(0..6)
+  set = sets_with_loops[seed % sets_with_loops.size]
+  var rng = random.new(seed)
+  tab = open_quietly("/?set={set}")
+  tab.set_frame_rate(20)
+  tab.click("Dim what would jam")
+  var game = Game { set }
+  for _ in 0..45 {
+    take_step(tab, edit game, circling_steps, edit rng)
+    expect_game(tab, game)
+  }
+}
+
 // Each tab has its own history, in which a change that the other makes is one more step.
 test "two tabs that take random turns on a puzzle always show, and keep, the same chain" {
   set_time_limit(120s)
-  seed = each(0..7)
+  seed = each(0..9)
   var rng = random.new(seed)
   garment = Garment.all[seed % 4]
-  steps = if seed < 4 { bottom_steps } else { both_end_steps }
-  tabs = [open_quietly("/?puzzle={garment.name}"), open_tab("/?puzzle={garment.name}")]
-  var games = [Game { set: garment.set }; 2]
+  (address, set, steps): (Text, Text, List<Step>) = match seed {
+    0..=3 => ("/?puzzle={garment.name}", garment.set, bottom_steps)
+    4..=6 => ("/?puzzle={garment.name}", garment.set, both_end_steps)
+    else => ("/?set={sets_with_loops[0]}", sets_with_loops[0], circling_steps)
+  }
+
+  tabs = [open_quietly(address), open_tab(address)]
+  var games = [Game { set }; 2]
   for _ in 0..40 {
     player = rng.below(2)
     take_step(tabs[player], edit games[player], steps, edit rng)
