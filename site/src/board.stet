@@ -1,6 +1,6 @@
 // The chain that the player is building, and the ways to change it.
 import ./halves { End, Halves }
-import ./loops { Loop }
+import ./loops { Loop, can_cut }
 import ./segment { Segment, both_ways }
 import ./tail { is_made_of }
 import ./zipper { closes }
@@ -74,6 +74,21 @@ pub fn Board.depth_of(self, at: Size) -> Size {
 
 // The loop that's offered at this end, by its positions on the board.
 pub fn Board.loop_at(self, end: End) -> Loop? {
+  spec seen = @halves().seen_from(end)
+  claim (result is none) == every to in 0..=seen.size {
+    every from in 0..to { not can_cut(seen, from, to) }
+  }
+
+  claim if result is some(run) {
+    loops.find(seen) is some(found)
+      and found.size() == run.size()
+      and if end == :bottom {
+        run.from == found.from and run.to <= @gap
+      } else {
+        run.to == @links.size - found.from and run.from >= @gap
+      }
+  }
+
   found = try loops.find(@halves().seen_from(end))
   if end == :bottom {
     found
@@ -111,6 +126,34 @@ pub fn Board.after_mirror(self, end: End) -> Board {
   halves = @halves().mirrored_from(end)
   if halves == @halves() { return @settled(end) }
   Board(@segments, halves).settled(end)
+}
+
+// The board without the loop that's offered at this end.
+pub fn Board.after_cut(self, end: End) -> Board {
+  spec before = @halves()
+  claim match @loop_at(end) {
+    some(run) => result.links == @links[..run.from] + @links[run.to..]
+      and result.halves().half(end).size < before.half(end).size
+    none => result == self
+  }
+
+  // The player loses nothing: an open half keeps its tail, and a closed zipper stays closed.
+  claim loops.read_alike(before.zipper(end).state(), result.halves().zipper(end).state())
+  claim result.halves().half(end.other()) == before.half(end.other())
+
+  // Nor does a cut ever make halves that should become one.
+  claim if before.settled(end) == before { result.halves().settled(end) == result.halves() }
+
+  run = @loop_at(end) else return self
+  var next = self
+  next.apply(end, :cut(run))
+  spec seen = before.seen_from(end)
+  spec found = loops.find(seen) else run
+  prove next.chain() == @chain()[..run.from] + @chain()[run.to..]
+  prove next.halves().half(end.other()) == before.half(end.other())
+  prove next.halves().seen_from(end) == seen[..found.from] + seen[found.to..]
+  proof loops.cutting_loses_nothing(before, next.halves(), end, found)
+  next
 }
 
 fn Board.apply(edit self, end: End, change: Change) {

@@ -144,7 +144,9 @@ pub helper game(puzzle: Puzzle) {
   }
 
   pub fn cut_loop() {
-    if @offered_loop is some(run) { cut(:cut(run)) }
+    if @offered_loop is none { return }
+    @selected_id = none
+    step_to(@board.after_cut(@end))
   }
 
   pub fn unjam() { keep(count_fitting(@halves.seen_from(@end))) }

@@ -85,7 +85,8 @@ pub fn listed_halves(tab: BrowserTab) -> Text {
 
 // The numbers of the letters that are marked as a loop, counting through both halves from 1.
 pub fn marked_letters(tab: BrowserTab) -> List<Int> {
-  List.filled_by(tab.count(css(".links .letter")), at => Int(at) + 1)
+  List
+    .filled_by(tab.count(css(".links .letter")), at => Int(at) + 1)
     .filter(number => tab.count(css(".looped[aria-label^='Segment {number}:']")) == 1)
 }
 
