@@ -150,7 +150,6 @@ pub fn Board.after_cut(self, end: End) -> Board {
   spec seen = before.seen_from(end)
   spec found = loops.find(seen) else run
   prove next.chain() == @chain()[..run.from] + @chain()[run.to..]
-  prove next.halves().half(end.other()) == before.half(end.other())
   prove next.halves().seen_from(end) == seen[..found.from] + seen[found.to..]
   proof loops.cutting_loses_nothing(before, next.halves(), end, found)
   next

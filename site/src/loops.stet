@@ -90,7 +90,7 @@ pub fn find(chain: [Segment]) -> Loop? {
 }
 
 // Whatever comes after a loop fares just as it would have without it.
-pub proof fn a_loop_gets_nowhere(chain: [Segment], from: Int, to: Int, more: [Segment]) {
+proof fn a_loop_gets_nowhere(chain: [Segment], from: Int, to: Int, more: [Segment]) {
   require is_loop(chain, from, to)
 
   spec (without, whole) = (chain[..from] + more, chain[..to] + more)
@@ -98,7 +98,7 @@ pub proof fn a_loop_gets_nowhere(chain: [Segment], from: Int, to: Int, more: [Se
   claim (left_teeth(without) == right_teeth(without)) == (left_teeth(whole) == right_teeth(whole))
 }
 
-pub proof fn cutting_keeps_the_tail(chain: [Segment], from: Int, to: Int, more: [Segment]) {
+proof fn cutting_keeps_the_tail(chain: [Segment], from: Int, to: Int, more: [Segment]) {
   require can_cut(chain, from, to)
 
   spec rest = chain[..from] + chain[to..]
@@ -109,15 +109,11 @@ pub proof fn cutting_keeps_the_tail(chain: [Segment], from: Int, to: Int, more: 
   claim is_solution(rest + more) == is_solution(chain + more)
 
   a_loop_gets_nowhere(chain, from, to, chain[to..])
-  a_loop_gets_nowhere(chain, from, to, chain[to..] + more)
-  prove chain[..to] + chain[to..] == chain
-  prove chain[..to] + (chain[to..] + more) == chain + more
-  prove chain[..from] + (chain[to..] + more) == rest + more
   prove rest.size > 0
   prove left_teeth(rest).size > 0 and left_teeth(chain).size > 0
 }
 
-// Whether the status line says the same of both, apart from where a jam is.
+// Whether both have the same tail, or are both closed, empty or jammed.
 pub spec fn read_alike(one: State, other: State) -> Bool {
   if one is :jammed(_, _) { other is :jammed(_, _) } else { one == other }
 }
@@ -141,7 +137,7 @@ proof fn the_tail_gives_the_state(halves: Halves, end: End) {
   mirroring_swaps_and_reverses_the_tapes(halves.top)
 }
 
-// What cutting a loop out of the half at this end does to the halves.
+// `after` is `before` with a loop cut out, whose positions count from the stop at this end.
 pub proof fn cutting_loses_nothing(before: Halves, after: Halves, end: End, run: Loop) {
   spec seen = before.seen_from(end)
 
@@ -154,8 +150,11 @@ pub proof fn cutting_loses_nothing(before: Halves, after: Halves, end: End, run:
   claim is_solution(after.bottom + after.top) == is_solution(before.bottom + before.top)
 
   cutting_keeps_the_tail(seen, run.from, run.to, end.view(before.half(end.other())))
+
+  // The two tails are the same, and a tail settles what the status line says.
   the_tail_gives_the_state(before, end)
   the_tail_gives_the_state(after, end)
+
   mirroring_swaps_and_reverses_the_tapes(before.top)
   mirroring_swaps_and_reverses_the_tapes(after.top)
   growing_down_mirrors_growing_up(before.top, before.bottom)
