@@ -33,7 +33,7 @@ Your chains and best results are kept in the browser. Two tabs on the same puzzl
 ### Loops
 
 - **A loop** is a run of segments after which the unmatched teeth are just what they were before it: the same shapes, in the same order, on the same tape. The top is read from the top down.
-- When one can be cut out of the half that you're at, the line over the tools says so, as in "A loop of 4 segments", and its letters are marked. Of several, it's the one that's completed first, counting from your half's stop. A jam further on doesn't prevent it, and nor does a closed zipper.
+- When one can be cut out of the half that you're at, the line over the tools says so, as in "A loop of 4 segments", and its letters are hatched and underlined. Of several, it's the one that's completed first, counting from your half's stop. A jam further on doesn't prevent it, and nor does a closed zipper.
 - **Cut** (key X) takes out those segments, and leaves the rest in order, and the other half alone. Your half gets shorter, an open one keeps its tail, and a closed zipper stays closed, which may improve your best. It's one step for Undo. If a loop remains, that's offered next.
 - The offer never moves the tray or the tools, or hides the slider, Join or the badge. With no offer, X does nothing.
 
@@ -59,6 +59,8 @@ These are proved, for every chain and set:
 - **The aim** has a tail just when the other half does, and the halves close exactly when your own tail is that one.
 - **Join** finds a meeting exactly when there is one. No other is shorter, or as short with more of the bottom, and keeping its two parts makes them the chain.
 - **Mirror** keeps this half, and makes the other its reverse with each segment turned.
+- **A loop** is found exactly when your half has one that can be cut, and no other is completed as soon. The claims take a loop to end before any jam, since past one the unmatched teeth only grow, and they read the top as its mirror.
+- **Cut** takes out just that loop, so your half is shorter, and leaves the other half alone. An open half keeps its tail, a closed zipper stays closed, and a jammed half stays jammed. It never leaves halves that should have become one.
 - **The status line's count** is the tail's length. However many teeth its row has room for, those to be shown and those to be called hidden add up to the tail, and none is hidden if they all fit. Measuring that room is only tested.
 - **Turning** a segment swaps and reverses its tapes, and turning it twice changes nothing.
 - **Editing.** A chain holds only its puzzle's segments. Adding, turning, removing, moving and cutting back each do just that, and leave the other segments as they were, each in its own half. Unjam keeps the longest start of the bottom that isn't jammed. At the top it does that to the half's mirror, and that this keeps the longest ending is only tested.
@@ -80,7 +82,7 @@ Apart from that rule of silence, the proofs stop at the plain functions. They do
 These are checked as the page runs, and panic if they fail:
 
 - Each time that a supplied puzzle is opened, its solution is put to the closing rule. That's why it's known to be one.
-- A segment that's added, or a chain that's recorded, has to be the puzzle's own, and an edit has to name a place in the chain. A move has to stay within its half.
+- A segment that's added, or a chain that's recorded, has to be the puzzle's own, and an edit has to name a place in the chain. A move or a cut has to stay within its half.
 - A homemade set has to have one to five segments, lettered in order.
 
 These are only tested:
@@ -90,11 +92,12 @@ These are only tested:
 - That following hints one after another reaches the end.
 - That a hint's words, the heading and the badge give the right segment and the right numbers.
 - What the page draws and says. The status line, the teeth, the outlines, the jam's mark and the slider's height are compared with a plain model at each step of all twelve solutions, and after each of 30 random moves on each of 14 sets. The slider is watched as it climbs, to see that it's never drawn past a mismatch.
-- The same at both ends, along with the dimming, the aim and Join's offer, after each of 45 random moves in 8 games. That the top's picture is the right way round has only fixed examples.
-- That the buttons make the right edits, and selecting, switching ends, undo, redo and reloading, by those same random moves, in one tab and shared between two. Keys, dragging, addresses and saves from before there were halves have only fixed examples.
+- The same at both ends, along with the dimming, the aim, Join's offer, and the loop's offer and marks, after each of 45 random moves in 14 games, six of which press X too. That the top's picture is the right way round has only fixed examples.
+- That the buttons make the right edits, and selecting, switching ends, undo, redo and reloading, by those same random moves, in one tab and shared between two. The other keys, the Cut button, dragging, addresses and saves from before there were halves have only fixed examples.
 - That each of the workshop's controls changes just its own part of a design, and that Undo and Redo go through every design, by random clicks.
 - That the status line's teeth are whole, fill its row and move no button, for tails of up to 56 in six windows, and for one tail at 57 widths. Opening the whole tail has only fixed examples.
-- That the tray's buttons are all one size, with each segment next to its turned self, for one to five segments in 48 windows from 360 wide upward. With up to three segments, Turn and Remove show at 360 by 640, and in two examples so do the aim, the switch and Join.
+- That the tray's buttons are all one size, with each segment next to its turned self, for one to five segments in 48 windows from 360 wide upward. With up to three segments, Turn and Remove show at 360 by 640, and in three examples so do the aim, the switch and Join, with Cut in one of them.
+- That the offer of a loop moves neither the tray nor the tools, and stays clear of them and of the picture, for three chains in six windows.
 - That Workshop in the top bar follows that link, with saved settings that are damaged at random.
 - That each pair that the slider climbs past plays its shape's note, once and in order, even when the slider jumps, and that switching ends plays nothing.
 - That a jam plays the low note and only closing plays the fanfare, and that the switch brings silence, at random moments and from either of two tabs.
@@ -106,11 +109,11 @@ The tests listen to a fake speaker, so none hears what the browser's own audio m
 
 ## The code
 
-It's all in site/src, with each file's tests and styles beside it. model.tests has the plain model that play.tests compares the page with.
+It's all in site/src, with each file's tests and styles beside it. model.tests has the plain model that play.tests compares the page with, and cutting.tests has the page's examples of loops.
 
 | | Files |
 |-|-|
-| The rules | segment, zipper, halves, meeting, tail, search, hint, puzzle |
+| The rules | segment, zipper, halves, meeting, loops, tail, search, hint, puzzle |
 | What the search's limits mean, for its claims | reach |
 | Other plain code | board, sketch, notation, progress, screen, geometry, camera, row, words, commands |
 | State | game, designs, motion, saved, sound, speaker |

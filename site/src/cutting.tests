@@ -125,3 +125,14 @@ test "Cut lets go of a picked letter and a hint, but with no offer X leaves them
     expect tab.is_visible("Hint") == is_offered
   }
 }
+
+test "a meeting inside the loop goes with it, and Undo brings it back" {
+  tab = open_tab("/?set=r-rr.r-rrr")
+  add_halves(tab, "AAa b")
+  tab.click("Bottom")
+  expect tab.is_visible("Your first 2 meet your last 1")
+  tab.click("Cut")
+  expect listed_halves(tab) == "A b" and not tab.is_visible("Join")
+  tab.click("Undo")
+  expect tab.is_visible("Join")
+}
