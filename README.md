@@ -53,31 +53,32 @@ Your chains and best results are kept in the browser. Two tabs on the same puzzl
 These are proved, for every chain and set:
 
 - **Closing.** The zipper closes exactly when its two complete lists of teeth are identical and not empty.
-- **Two halves** become one chain exactly as "From both ends" says, after any edit, Join or Mirror. That never moves or drops a segment except to leave a chain whose two lists of teeth are identical and not empty, and it changes nothing while the top is empty.
+- **Two halves** become one chain exactly as "From both ends" says, and no edit, Join or Mirror leaves them apart when they should be one. That rule moves or drops a segment only to leave a closed zipper, and changes nothing while the top is empty.
 - **The slider** joins every pair of teeth up to the first mismatch or the end of a tape, and no more. The second one does the same from the top down.
-- **The tail** is exactly what the shorter side lacks, and nothing that's added after a jam can close the zipper.
-- **The aim** has a tail just when the other half does, and the halves close exactly when your own tail is that one.
-- **Join** finds a meeting exactly when there is one. No other is shorter, or as short with more of the bottom, and keeping its two parts makes them the chain.
+- **The tail** is exactly what the shorter side lacks. A chain that has jammed can't be closed by adding to it.
+- **The aim** has a tail just when the other half does, and the halves then close exactly when your own tail is that one.
+- **Join** finds a meeting exactly when there is one, and makes its two parts the chain. No other meeting is shorter, or as short with more of the bottom.
 - **Mirror** keeps this half, and makes the other its reverse with each segment turned.
-- **A loop** is found exactly when your half has one that can be cut, and no other is completed as soon. The claims take a loop to end before any jam, since past one the unmatched teeth only grow, and they read the top as its mirror.
+- **A loop** is found exactly when your half has one that can be cut, and it's the one that's completed first. Only a run that ends before any jam counts, since past one the unmatched teeth only grow.
 - **Cut** takes out just that loop, so your half is shorter, and leaves the other half alone. An open half keeps its tail, a closed zipper stays closed, and a jammed half stays jammed. It never leaves halves that should have become one.
-- **The status line's count** is the tail's length. However many teeth its row has room for, those to be shown and those to be called hidden add up to the tail, and none is hidden if they all fit. Measuring that room is only tested.
+- **The status line's count** is the tail's length. The teeth that its row shows and those that it calls hidden add up to that, and none is hidden if they all fit. Measuring how many fit is only tested.
 - **Turning** a segment swaps and reverses its tapes, and turning it twice changes nothing.
-- **Editing.** A chain holds only its puzzle's segments. Adding, turning, removing, moving and cutting back each do just that, and leave the other segments as they were, each in its own half. Unjam keeps the longest start of the bottom that isn't jammed. At the top it does that to the half's mirror, and that this keeps the longest ending is only tested.
-- **A search's answers.** A chain that it finds does close, and uses only the set's segments. No shorter one closes, unless its tail passes 64 teeth, which takes at least 44 segments. It says "can never close" only if no chain of any length does.
-- **"Undecided."** A homemade set is left undecided only if more than 20,000 tails come before any solution whose tail stays within 64 teeth, or if it has no such solution and its tail can pass 64.
-- **Hints.** A segment that a hint suggests begins a way to close the zipper, and there's a way on from wherever a hint says to go back to. With any more segments kept, the chain either can't close or passes the limits of a hint's search. A supplied puzzle always has such a hint, and so does any set that you've closed.
-- **Hints with two halves.** If one segment would close the halves, a hint names the first such in the tray, unless you're at the bottom with the top empty. Otherwise what's said of hints here holds for your half, which at the top is taken as its mirror. A chain closes just when its mirror does, and the segments that a hint names at the top do close that half.
-- **A hint with no way on.** On a set that might close, that happens only when every start of your chain either can't close or passes those limits. It's "Undecided" only if your whole chain passes them, and a jammed chain is always said to be one that can't close.
+- **Editing.** A chain holds only its puzzle's segments. Adding, turning, removing, moving and taking back each do just that, and leave the other segments as they were, each in its own half. For the first four, that's proved of the edit by itself. That nothing else changes before the halves are checked for closing is only tested.
+- **Unjam** keeps the longest start of the bottom that isn't jammed. That it keeps the longest such ending of the top is only tested.
+- **A search's answers.** A chain that it finds does close, and uses only the set's segments. A shorter solution could be missed only if its tail passes 64 teeth, and such a solution has at least 44 segments. The search says "can never close" only if no chain of any length does.
+- **"Undecided."** A homemade set is left undecided for only two reasons. Either more than 20,000 tails come before any solution whose tail stays within 64 teeth, or it has no such solution and its tail can pass 64.
+- **Hints.** A segment that a hint suggests begins a way to close the zipper. If a hint says to take some back, there's a way on from there, and taking back fewer would leave a chain that can't close or is beyond a hint's search. You always get one of those two hints on a supplied puzzle, and on any set that you've closed.
+- **Hints with two halves.** If one segment would close the halves, a hint names one that does, unless you're at the bottom with the top empty. That it's the first such in the tray isn't proved. Otherwise, the rules for hints here hold for the half that you're at, whether that's the bottom or the top.
+- **A hint with no way on.** On a set that might close, you get one only if every start of your chain can't close or is beyond a hint's search. It says "Undecided" only if your whole chain is beyond that search, and it always says that a jammed chain can't close.
 - **Supplied puzzles.** Opening one gives a puzzle with its name, its set and its known solution.
-- **Surprise me** gives three segments that close. They have a solution that uses all three, is at least eight long, and is a shortest one in the search's sense.
-- **Bests.** Whatever text was saved, a best is the length of a chain that closes that puzzle. Recording keeps both halves as the draft, makes the bottom the best just when it closes and is shorter than any best so far, and leaves other puzzles alone. So no best gets worse.
+- **Surprise me** gives three segments that close. They have a solution that uses all three, is at least eight long, and is as short as any that the search could find.
+- **Bests.** Whatever text was saved, a best is the length of a chain that closes that puzzle. Saving a step keeps both halves, and leaves other puzzles alone. It sets a new best just when the zipper is closed with fewer segments than before, so playing never makes a best worse. But if what's saved is damaged and can't be read, the page starts again with no chains and no bests.
 - **Notation.** A set or a chain that's written for a link or for saving reads back the same.
-- **The workshop's link.** Whatever text was saved as the design, the design that's chosen for the top bar's link is one that opens a workshop. It's the saved one whenever that can be read.
-- **Silence.** Every note is played through one function, which asks whether the sound is on at that moment, and starts it only if so. That the answer follows the switch is only tested. A note that has already begun dies away by itself.
-- **Words.** The heading, a hint and the workshop's title are worded as "can never close" or "Undecided" only when that's the answer they were given, and the status line as "Zipped!" just when the zipper is closed. The workshop says that there may be no chain only of an undecided set that you haven't closed.
+- **The workshop's link** in the top bar opens a workshop, whatever text was saved as the design. It opens the saved design whenever that can be read.
+- **Silence.** No note starts without first asking whether the sound is on, and hearing that it is. That the answer follows the switch is only tested. A note that has already begun dies away by itself.
+- **Words.** The heading, a hint and the workshop's title say "can never close" or "Undecided" only when that's the answer they were given. The status line says "Zipped!" just when the zipper is closed. The workshop says that there may be no chain only of an undecided set that you haven't closed.
 
-Apart from that rule of silence, the proofs stop at the plain functions. They don't say that a button calls the right one, that a view shows its answer, or that the browser keeps what's saved. Nor do they cover a call that panics or never ends.
+Except for silence, the proofs cover the rules and not the page that uses them. They don't say that a button applies the right rule, that the page shows its answer, or that the browser keeps what's saved. Nor do they cover a call that panics or never ends.
 
 These are checked as the page runs, and panic if they fail:
 
@@ -102,7 +103,7 @@ These are only tested:
 - That each pair that the slider climbs past plays its shape's note, once and in order, even when the slider jumps, and that switching ends plays nothing.
 - That a jam plays the low note and only closing plays the fanfare, and that the switch brings silence, at random moments and from either of two tabs.
 
-The tests listen to a fake speaker, so none hears what the browser's own audio makes of a note.
+The tests listen to a fake speaker, so none hears what the browser's own audio makes of a note. All but one of the tests of layout use a mouse. On a touch screen the buttons are larger, and REVIEWS.md lists what doesn't fit there.
 
     stet prove --thorough
     stet test --thorough --scripts    # most of the page's tests need Chromium, which measures the tail's row
