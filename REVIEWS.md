@@ -1,5 +1,38 @@
 # Reviews
 
+## 2027-01-09, second review, at 878e754
+
+This one looked where the review below didn't. No code has changed since, so that one's findings still stand. No wrong answer or panic was found. There are three bugs, and the first can lose a chain. Chains are written as in TICKET.md.
+
+### Bugs, worst first
+
+1. **Undo can leave the puzzle and lose a chain, when it goes back through a win.** On Coin purse, add `AB`, which closes it. Remove the `B`, and add `AbA`, so the chain is `AAbA`. Tab to the Undo button, and press Enter five times, quickly or a second apart.
+   - Right: five steps are undone, which leaves `A`, and Redo can bring `AAbA` back. The player used only Undo, and never moved the focus.
+   - Seen: the fourth press brings back `AB`, and the focus jumps to Next puzzle. The fifth opens Pencil case. After Back, Coin purse has `AB`, Undo and Redo are both disabled, and `AAbA` is gone for good. The best is kept.
+   - A finger loses Undo at the same step, though no chain. With touch at 360 by 640, close Backpack with `cABaDcddCaC`, scroll down to the tools, and tap Remove and then Undo. The controls jump to their top, Undo is off the screen, and the disabled tray is under the finger.
+2. **A double click on a segment's × in the workshop removes two segments.** Open `?workshop=d-drd.rd-sdd.ss-r`, and double-click Remove A. A double tap does the same.
+   - Right: A goes, and `rd-sdd.ss-r` is left. The player never aimed at B, and the second click is dropped elsewhere on the page, as after choosing a puzzle or Play this set.
+   - Seen: only `ss-r` is left, which is now lettered A. One Undo brings back only B, and a second brings back A.
+3. **In a small window that's wider than it's tall, the buttons hide the top's slider.** With a mouse at 600 by 520, on `?set=r-rr`, add `AAaAA`, go to the top, and add `a`.
+   - Right: the slider shows, and Join's offer stays on the picture, as they do at 600 by 512. SPEC.md has the slider show how far the teeth agree.
+   - Seen: the picture is only 152 pixels wide. The Top/Bottom/Mirror panel and Join's offer cover two thirds of the slider, and the offer sticks out 36 pixels, over the first letters of the heading and of the line under it. At 683 by 625, which is half of a small laptop's screen, they cover both sides of the slider, but not the heading.
+
+### For the owner to decide
+
+- **The fanfare can play for an open zipper.** Close Coin purse and Undo, then Redo and at once Undo again. All four notes still play.
+- **At a high zoom, the win is hard to read.** At 320 by 256, which is a laptop at 400%, close Hoodie. The badge covers most of the zipper, and Next puzzle lies over "All 24 pairs of teeth match." README.md promises nothing at that size.
+
+### What was tried
+
+All of it was on the released site, in Chromium.
+
+- 210 homemade sets, picked from 40,000 to include the longest searches and solutions. Each verdict and shortest length matched a search written for this review, and each of its solutions closed the zipper on the page. That search also agrees that all twelve supplied solutions are the shortest, with no limit of 64 on the tail.
+- Following hints to the end from strayed halves on 25 homemade sets, and asking for them on 25 undecided ones. The 51 sets that Surprise me gave all need at least eight segments.
+- Pressing buttons by Tab and Enter, a held key, double clicks, dragging letters by touch across wrapped rows, and letting go of the slider outside the picture.
+- 131 Undos in the workshop, and a burst of changes there. After about 50 in a few seconds, the address briefly lags, so a reload just then shows a slightly older design.
+- The notes that reach the browser's own audio, with its autoplay rule on, and the switch across a reload.
+- Dark mode, forced colors, windows from 320 by 256 to 800 by 600, the site in a folder with a space in its name, and halves of 500 each, where an edit took at most 0.4 seconds.
+
 ## 2027-01-09, at b991593
 
 No wrong answer, lost chain or panic was found. There are three faults of layout, which show only on a touch screen. To see them in a test, call `add_touch_screen()` before `visit`. Chains are written as in TICKET.md.
