@@ -101,6 +101,11 @@ pub fn piece_name(code: Str) -> Text {
   if letter == code { letter } else { "{letter} turned" }
 }
 
+// The key that adds it, such as "shift+a" for "a".
+pub fn key_for(code: Str) -> Text {
+  if code.lower_ascii() == code { "shift+{code}" } else { code.lower_ascii() }
+}
+
 // Clicks the tray's buttons for a chain such as "ABa".
 pub fn add_chain(tab: BrowserTab, chain: Str) {
   for code in chain.chars { tab.click("Add {piece_name("{code}")}") }
