@@ -16,7 +16,9 @@ It's written in Stet, and needs Node 22.15 or later to build. Stet's pages are e
 - The **Workshop** searches a set as you design it, and **Surprise me** invents one that closes. A set has up to five segments, with one to four teeth on a tape. Its **Undo** brings back any design that was replaced, until the page is reloaded. A saved design that can't be read gives way to the one that a newcomer gets.
 - With the sound on, each pair that the slider climbs past plays its shape's note, a jam plays a low note, and closing plays a fanfare. On the way back, the slider plays the pair that it comes to. Only the slider at your end is heard.
 
-Your chains and best results are kept in the browser. Two tabs on the same puzzle show the same chain, and Undo in either can take back what the other did.
+Your chains and best results are kept in the browser. Two tabs on the same puzzle show the same chain, and Undo in either can take back what the other did. Leaving or reloading a puzzle forgets its Undo.
+
+Undo and Redo stay where they are on the screen, and leave the focus where it is, even when they bring back a win or run out of steps. Closing the zipper by an edit puts the focus on **Next puzzle**, and so does opening a puzzle that's closed. Another tab's step doesn't.
 
 ### From both ends
 

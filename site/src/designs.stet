@@ -35,6 +35,10 @@ pub fn change(bench: [Sketch], make_change: fn(edit List<Sketch>)) {
   replace_design(bench, design => @history.change(edit design, make_change))
 }
 
-pub fn undo(bench: [Sketch]) { replace_design(bench, design => @history.undo(edit design)) }
+pub fn undo(bench: [Sketch]) {
+  if can_undo(bench) { replace_design(bench, design => @history.undo(edit design)) }
+}
 
-pub fn redo(bench: [Sketch]) { replace_design(bench, design => @history.redo(edit design)) }
+pub fn redo(bench: [Sketch]) {
+  if can_redo(bench) { replace_design(bench, design => @history.redo(edit design)) }
+}

@@ -29,6 +29,9 @@ pub helper game(puzzle: Puzzle) {
   // The answer to the latest request for a hint, which lasts until the chain or the end changes.
   pub var tip: Hint? = none
 
+  // Whether Undo, Redo or another tab brought the board, and not an edit that was made here.
+  pub var is_replayed = false
+
   pub live board = @latest.board
   pub live halves = @board.halves()
 
@@ -58,6 +61,7 @@ pub helper game(puzzle: Puzzle) {
       @history.record(replace(edit @latest, Step { board: next, made_at: @end }))
     }
 
+    @is_replayed = false
     settle(@end)
   }
 
@@ -72,6 +76,7 @@ pub helper game(puzzle: Puzzle) {
     if draft == @halves { return }
     step = Step { board: Board(puzzle.segments, draft), made_at: saved.progress.made_at(puzzle) }
     @history.record(replace(edit @latest, step))
+    @is_replayed = true
     @selected_id = none
     @tip = none
     go_to(@end)
@@ -167,12 +172,14 @@ pub helper game(puzzle: Puzzle) {
   pub fn undo() {
     made_at = copy @latest.made_at
     if not @history.undo(edit @latest) { return }
+    @is_replayed = true
     @selected_id = none
     settle(made_at)
   }
 
   pub fn redo() {
     if not @history.redo(edit @latest) { return }
+    @is_replayed = true
     @selected_id = none
     settle(@latest.made_at)
   }

@@ -1,3 +1,6 @@
+/* Each line is one height, whatever it says, so that Undo doesn't move from under the pointer. */
+.reading, .aim { container-type: inline-size; }
+
 .reading {
   display: flex;
   align-items: center;
@@ -37,6 +40,16 @@
 header { display: flex; flex-wrap: nowrap; align-items: start; justify-content: space-between; gap: 0.6rem; }
 header button { flex: none; }
 h2 { margin: 0; font-size: 1.15rem; }
+
+/* Beside a button, the words may need three lines in the room of two. */
+@container (width < 22rem) {
+  .reading:is(.jammed, .closed) [role="status"] { gap: 0; line-height: 1.05; }
+}
+
+@container (width < 18.5rem) {
+  .reading:is(.jammed, .closed) span { font-size: 0.75rem; }
+  .aim [role="status"] { min-height: 3.8rem; align-content: center; }
+}
 
 @media (max-width: 52rem), (max-height: 32rem) {
   .reading { min-height: 3.6rem; padding-block: 0.15rem; }

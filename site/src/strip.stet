@@ -4,6 +4,7 @@ import extra/sortable { Sortable }
 import ./game { game }
 import ./halves { End }
 import ./notation
+import ./room { Room }
 import ./words
 
 pub view Strip(game: game) {
@@ -26,11 +27,12 @@ pub view Strip(game: game) {
       <button disabled={game.target is none} data-tip="Remove {target}" on.click={game.remove()}>
         <Icon name={icons.scissors}/>"Remove"
       </button>
+      // `disabled` would take the focus away when the steps run out.
       <button
         class="ghost icon end"
         aria-label="Undo"
         data-tip="Undo"
-        disabled={not game.can_undo}
+        aria-disabled={not game.can_undo}
         on.click={game.undo()}
       >
         <Icon name={icons.undo_2}/>
@@ -39,7 +41,7 @@ pub view Strip(game: game) {
         class="ghost icon"
         aria-label="Redo"
         data-tip="Redo"
-        disabled={not game.can_redo}
+        aria-disabled={not game.can_redo}
         on.click={game.redo()}
       >
         <Icon name={icons.redo_2}/>
@@ -54,16 +56,18 @@ pub view Strip(game: game) {
         <Icon name={icons.trash_2}/>
       </button>
     </div>
-    if links.is_empty() {
-      <p class="muted">"The segments that you add are listed here."</p>
-    }
-    <div class="halves">
-      <Letters game={game} end={:bottom}/>
-      if game.end == :top or not game.halves.top.is_empty() {
-        <span class="gap">"gap"</span>
-        <Letters game={game} end={:top}/>
+    <Room>
+      if links.is_empty() {
+        <p class="muted">"The segments that you add are listed here."</p>
       }
-    </div>
+      <div class="halves">
+        <Letters game={game} end={:bottom}/>
+        if game.end == :top or not game.halves.top.is_empty() {
+          <span class="gap">"gap"</span>
+          <Letters game={game} end={:top}/>
+        }
+      </div>
+    </Room>
   </section>
 }
 

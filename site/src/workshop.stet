@@ -27,7 +27,7 @@ pub view Workshop(sketches: [Sketch]) {
           class="icon"
           aria-label="Undo"
           data-tip="Undo"
-          disabled={not designs.can_undo(sketches)}
+          aria-disabled={not designs.can_undo(sketches)}
           on.click={designs.undo(sketches)}
         >
           <Icon name={icons.undo_2}/>
@@ -36,7 +36,7 @@ pub view Workshop(sketches: [Sketch]) {
           class="icon"
           aria-label="Redo"
           data-tip="Redo"
-          disabled={not designs.can_redo(sketches)}
+          aria-disabled={not designs.can_redo(sketches)}
           on.click={designs.redo(sketches)}
         >
           <Icon name={icons.redo_2}/>

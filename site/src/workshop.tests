@@ -143,7 +143,9 @@ test "Workshop opens a workshop, whatever has become of the saved settings" (
   whole = if is_in_design { "r-rd.s-rd.dd-s.rrrr-d.s-ss" } else { `{"design":"r-rd.s-rd"}` }
   from = Int(at) % whole.size
   damaged = "{whole[..from]}{gained}{whole[min(from + lost, whole.size)..]}"
-  tab = open_tab("/")
+
+  // This screen has the top bar and nothing to measure, so its many runs don't need Chromium.
+  tab = open_tab("/?puzzle=hat")
   tab.store(
     :local,
     "zipper.settings",
