@@ -17,3 +17,11 @@ pub fn tap_spot(tab: BrowserTab, spot: BoundingBox) {
   tab.finger_down(css(".frame"), spot.x + spot.width / 2.0, spot.y + spot.height / 2.0)
   tab.finger_up()
 }
+
+// Phones both ways up, windows on either side of each change of layout, and some extreme shapes.
+pub const windows = [
+  (320, 568), (320, 760), (320, 1200), (360, 640), (375, 667), (412, 915), (500, 1400), (568, 320),
+  (568, 568), (569, 568), (600, 512), (600, 520), (641, 360), (641, 900), (683, 625), (768, 1024),
+  (832, 831), (833, 513), (833, 1200), (844, 390), (880, 520), (970, 768), (1024, 1366),
+  (1200, 1440), (1280, 800), (1920, 320), (1680, 2800), (1920, 1080),
+]

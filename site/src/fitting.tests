@@ -1,7 +1,7 @@
 // Everything fits, and nothing is covered, from a small phone upward.
 import test_tabs { BoundingBox, BrowserTab, css, role }
-import ./devices { open_window, scroll_to_end, tap_spot }
-import ./reading { add_chain, listed_chain }
+import ./devices { open_window, scroll_to_end, tap_spot, windows }
+import ./reading { add_chain, add_halves, listed_chain }
 
 with test_tabs
 
@@ -28,4 +28,51 @@ test "a small phone shows the whole of Cut and of each tool, held either way" {
 
   tap_spot(tab, tab.bounding_box("Cut"))
   expect listed_chain(tab) == "b"
+}
+
+const largest_set = "r-rr.d-dsrs.s-sr.rd-d.dsr-s"
+
+type Sight = long_chain | both_ends | win | whole_tail | shelf | help | workshop | broken_link
+
+fn open_sight(sight: Sight, has_touch: Bool) -> BrowserTab {
+  address: Text = match sight {
+    :win => "/?puzzle=hoodie"
+    :workshop => "/?workshop={largest_set}"
+    :broken_link => "/?puzzle=hat"
+    else => "/?set={largest_set}"
+  }
+
+  tab = open_window(address, 320, 568, has_touch)
+  match sight {
+    :long_chain => add_chain(tab, "{"A".repeat(20)}a")
+    :both_ends => {
+      add_halves(tab, "AAaAA CaAaa")
+      tab.click("Hint")
+      expect ["Join", "Cut", "Unjam"].all(name => tab.is_visible(name))
+    }
+    :win => add_chain(tab, "BABaBcbaBAbab")
+    :whole_tail => {
+      add_chain(tab, "A".repeat(20))
+      tab.click(css(".more"))
+    }
+    :shelf => tab.click("Puzzles")
+    :help => tab.click("How to play")
+    :workshop | :broken_link => {}
+  }
+
+  tab
+}
+
+test "in any window, by touch or by mouse, no control needs sideways scrolling" {
+  set_time_limit(240s)
+  tab = open_sight(each(Sight.all), has_touch: each(true, false))
+  for (width, height) in windows {
+    tab.resize(width, height)
+    expect not tab.overflows_horizontally(
+      css("html, .bar, main, dialog, .controls, .aids, .tools, :is(.ends, .tools) button")
+    )
+    for box in tab.bounding_boxes(css("button, a, label")) {
+      expect 0.0 <= box.x and box.x + box.width <= F64(width)
+    }
+  }
 }

@@ -106,7 +106,9 @@ view Onward(next: Garment?, wants_focus: Bool) {
       "Next puzzle" <Icon name={icons.arrow_right}/>
     </a>
   } else {
-    <button class="primary" autofocus={@takes_focus} on.click={frame.open_shelf()}>"More puzzles"</button>
+    <button class="primary" autofocus={@takes_focus} on.click={frame.open_shelf()}>
+      "More puzzles"
+    </button>
   }
 }
 
