@@ -2,9 +2,19 @@
 header { display: flex; align-items: center; contain: inline-size; }
 h2 { margin: 0; overflow: hidden; font-size: 1.15rem; text-overflow: ellipsis; white-space: nowrap; }
 h2 small { margin-left: 0.3rem; font: 400 0.85rem var(--font-sans); color: var(--muted-foreground); }
-.tools { display: flex; gap: 0.35rem; }
 .halves, .links { display: flex; flex-wrap: wrap; gap: 0.3rem; }
 .halves > :global(.links:not(:has(li))) { display: none; }
+
+/* The tools give up their padding, and then Turn and Remove their icons, to stay on one line. */
+.tools { container-type: inline-size; display: flex; flex-wrap: wrap; gap: 0.35rem; }
+
+@container (width < 23rem) {
+  .tools button:not(.icon) { padding-inline: 0.45rem; }
+}
+
+@container (width < 20.75rem) {
+  .tools button:not(.icon) :global(svg) { display: none; }
+}
 
 /* The offer has no height of its own, so the tools stay where they are as it comes and goes. */
 .loop { display: flex; align-items: center; justify-content: end; gap: 0.4rem; height: 0; }
