@@ -1,5 +1,6 @@
 import json
 import test_tabs { BrowserTab, css, open_tab, wait }
+import ./devices { open_window, tap_spot }
 import ./reading { add_chain, drawn_teeth, listed_chain }
 
 with test_tabs
@@ -108,6 +109,46 @@ test "a set has from one to five segments, and a tape from one to four teeth" {
   tab.click("Shorten A's right tape")
   tab.click("Remove B")
   expect tab.address() == "/?workshop=s-drd.s-rd.s-rd.s-rd"
+}
+
+test "a double click or a double tap on a segment's × removes one, which one Undo brings back" {
+  has_touch = each(true, false)
+  tab = open_window("/?workshop=d-drd.rd-sdd.ss-r", 1280, 800, has_touch)
+  if has_touch {
+    spot = tab.bounding_box("Remove A")
+    for _ in 0..2 { tap_spot(tab, spot) }
+  } else {
+    tab.double_click("Remove A")
+  }
+
+  expect tab.address() == "/?workshop=rd-sdd.ss-r"
+  tab.click("Undo")
+  expect tab.address() == "/?workshop=d-drd.rd-sdd.ss-r"
+}
+
+test "two clicks on a segment's × that are a second apart remove two, and so do two quick keys" {
+  tab = open_tab("/?workshop=d-drd.rd-sdd.ss-r")
+  if each(true, false) {
+    tab.click("Remove A")
+    wait(1s)
+    tab.click("Remove A")
+  } else {
+    tab.press_in("Remove A", "enter")
+    tab.press("enter")
+  }
+
+  expect tab.address() == "/?workshop=ss-r"
+}
+
+test "a double click on a tooth, on Lengthen or on the tray counts twice" {
+  tab = open_tab("/?workshop=d-drd.rd-sdd.ss-r")
+  tab.double_click("Tooth 1 of A's left tape: diamond")
+  expect tab.address() == "/?workshop=r-drd.rd-sdd.ss-r"
+  tab.double_click("Lengthen C's left tape")
+  expect tab.address() == "/?workshop=r-drd.rd-sdd.ssrr-r"
+  tab.click("Play this set")
+  tab.double_click("Add B")
+  expect listed_chain(tab) == "BB"
 }
 
 test "the workshop is found as it was left" {
