@@ -1,6 +1,7 @@
 // Works the workshop's controls at random, beside a design that's kept as plain text.
 import random
-import test_tabs { BrowserTab, css, open_tab }
+import test_tabs { BrowserTab, css, open_tab, wait }
+import ./devices { open_window, tap_spot }
 import ./model { shape_name }
 
 with test_tabs
@@ -88,4 +89,30 @@ test "Undo goes back through every design that has been on the bench, and Redo f
   }
 
   expect tab.is_disabled("Redo")
+}
+
+// Whatever the first press brings under the pointer, the second mustn't reach it.
+test "a double press that removes or adds a segment changes nothing else, in any design" {
+  set_time_limit(120s)
+  (width, height, has_touch) = each((1280, 800, false), (320, 568, true))
+  count = each(2..=5)
+  segments: List<Text> = ["r-rd", "d-dsrs", "s-sr", "rd-d", "dsr-s"][..count].map(it => "{it}")
+  tab = open_window("/?workshop={segments.join(".")}", width, height, has_touch)
+  for at in 0..min(count + 1, 5) {
+    var expected = copy segments
+    if at < count { _ = expected.remove(at) } else { expected.push("s-rd") }
+    button: Text = if at < count { "Remove {"ABCDE"[at..at + 1]}" } else { "Add a segment" }
+    if has_touch {
+      tab.hover(button)
+      spot = tab.bounding_box(button)
+      for _ in 0..2 { tap_spot(tab, spot) }
+    } else {
+      tab.double_click(button)
+    }
+
+    expect design_in(tab) == expected.join(".")
+    wait(1s)
+    tab.click("Undo")
+    expect design_in(tab) == segments.join(".")
+  }
 }
