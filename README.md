@@ -13,7 +13,7 @@ It's written in Stet, and needs Node 22.15 or later to build. Stet's pages are e
 - Dotted outlines show the unmatched tail, which is what the side that's behind needs next. The status line gives its length, and as many of its teeth as fit. If some don't, a button such as **+8 more** opens the whole tail, which follows the chain if another tab changes it.
 - **Turn** and **Remove** act on the last segment, or on the one whose letter you've clicked. Drag a letter to move it.
 - **Hint** names a next segment, or says how many to take back.
-- The **Workshop** searches a set as you design it, and **Surprise me** invents one that closes. A set has up to five segments, with one to four teeth on a tape. Its **Undo** brings back any design that was replaced, until the page is reloaded. A saved design that can't be read gives way to the one that a newcomer gets.
+- The **Workshop** searches a set as you design it, and **Surprise me** invents one that closes. A set has up to five segments, with one to four teeth on a tape. Its **Undo** brings back any design that was replaced, until the page is reloaded. A double click or tap on a segment's × removes just that one. A saved design that can't be read gives way to the one that a newcomer gets.
 - With the sound on, each pair that the slider climbs past plays its shape's note, a jam plays a low note, and closing plays a fanfare. On the way back, the slider plays the pair that it comes to. Only the slider at your end is heard.
 
 Your chains and best results are kept in the browser. Two tabs on the same puzzle show the same chain, and Undo in either can take back what the other did. Leaving or reloading a puzzle forgets its Undo.

@@ -6,6 +6,10 @@ import ./sketch { Sketch, Stitch }
 import ./teeth
 
 pub view Card(label: Label, sketch: Sketch, can_remove: Bool, on.change: Sketch, on.remove) {
+  // The next segment takes a removed one's card. Its × is made a new button, so that the page drops
+  // the rest of a double click. A key's press counts no clicks, and keeps the button and the focus.
+  var removals = 0
+
   fn apply(side: Side, stitch: Stitch) {
     var changed = sketch
     changed.apply(side, stitch)
@@ -22,10 +26,14 @@ pub view Card(label: Label, sketch: Sketch, can_remove: Bool, on.change: Sketch,
   >
     <h2>{letter}</h2>
     <button
+      key={@removals}
       class="plain remove"
       aria-label="Remove {letter}"
       disabled={not can_remove}
-      on.click={on.remove()}
+      on.click={
+        if event.click_count > 0 { @removals += 1 }
+        on.remove()
+      }
     >
       <Icon name={icons.x}/>
     </button>
