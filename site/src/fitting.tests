@@ -76,3 +76,22 @@ test "in any window, by touch or by mouse, no control needs sideways scrolling" 
     }
   }
 }
+
+// None of the first target's matches overlaps any of the second's.
+fn expect_apart(tab: BrowserTab, target: Str, other: Str) {
+  others = tab.bounding_boxes(other)
+  for box in tab.bounding_boxes(target) { expect not others.any(it => it.overlaps(box)) }
+}
+
+test "on a phone, the panel leaves the status line whole, and Turn and Remove in view" {
+  tab = open_window("/?puzzle=hoodie", 360, 640, has_touch: true)
+  tab.tap("Add B")
+  tray = tab.bounding_box(css(".tray"))
+  tab.tap("Top")
+  expect tab.is_visible("Pick a segment to begin.")
+    and is_within(tab.bounding_box(css(".tray")), tray)
+  expect_apart(tab, css(".panel"), css(".reading"))
+  for name in ["Top", "Bottom", "Mirror", "Turn", "Remove"] {
+    expect is_within(tab.bounding_box(name), tab.bounding_box(css(".frame")))
+  }
+}
