@@ -1,5 +1,5 @@
 // Everything fits, and nothing is covered, from a small phone upward.
-import test_tabs { BoundingBox, BrowserTab, css, role }
+import test_tabs { BoundingBox, BrowserTab, css, role, wait }
 import ./devices { open_window, scroll_to_end, tap_spot, windows }
 import ./reading { add_chain, add_halves, listed_chain }
 
@@ -94,4 +94,16 @@ test "on a phone, the panel leaves the status line whole, and Turn and Remove in
   for name in ["Top", "Bottom", "Mirror", "Turn", "Remove"] {
     expect is_within(tab.bounding_box(name), tab.bounding_box(css(".frame")))
   }
+}
+
+test "in a small, wide window, the panel and Join's offer leave the slider and the heading in view" {
+  (width, height) = each((600, 520), (683, 625))
+  tab = open_window("/?set=r-rr", width, height, has_touch: false)
+  add_halves(tab, "AAaAA a")
+  wait(2s)
+  expect tab.is_visible("Your first 1 meets your last 1")
+  expect_apart(tab, css(".panel, .offer"), css(".slider, .heading"))
+  expect is_within(tab.bounding_box(css(".slider")), tab.bounding_box(css(".scene")))
+  tab.click("Join")
+  expect listed_chain(tab) == "Aa" and tab.is_visible("Zipped!")
 }
