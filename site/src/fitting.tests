@@ -107,3 +107,40 @@ test "in a small, wide window, the panel and Join's offer leave the slider and t
   tab.click("Join")
   expect listed_chain(tab) == "Aa" and tab.is_visible("Zipped!")
 }
+
+// A hand or the camera can take the slider to any height in the picture, and its pull lies to the
+// right at the bottom and to the left at the top.
+fn slider_lane(tab: BrowserTab) -> BoundingBox {
+  scene = tab.bounding_box(css(".scene"))
+  slider = tab.bounding_box(css(".slider"))
+  middle = scene.x + scene.width / 2.0
+  reach = max(middle - slider.x, slider.x + slider.width - middle)
+  BoundingBox { ..scene, x: middle - reach, width: 2.0 * reach }
+}
+
+// The picture is at its largest while the tail is short, and is tallest before there's an aim.
+test "in any window, the panel and Join's offer cover no slider, heading or status line" {
+  set_time_limit(240s)
+  (address, halves, end) = each(
+    ("/?puzzle=jeans", "", "Bottom"),
+    ("/?set=r-rr", "AAaAA a", "Top"),
+    ("/?set=r-rr", "AAa aa", "Bottom"),
+  )
+  tab = open_window(address, 320, 568, has_touch: each(true, false))
+  tab.set_reduced_motion(true)
+  if halves != "" { add_halves(tab, halves) }
+  tab.click(end)
+  expect tab.is_visible("Join") == (halves != "")
+  for (width, height) in windows {
+    tab.resize(width, height)
+    wait(50ms)
+    frame = tab.bounding_box(css(".frame"))
+    var taken = tab.bounding_boxes(css(".bar, .heading, .controls")) + [slider_lane(tab)]
+    for box in tab.bounding_boxes(css(".panel, .offer")) {
+      expect not taken.any(other => other.overlaps(box))
+      taken.push(box)
+    }
+
+    for box in tab.bounding_boxes(css(".ends :is(button, p)")) { expect is_within(box, frame) }
+  }
+}
