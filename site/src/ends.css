@@ -25,6 +25,13 @@
   button { padding-inline: 0.5rem; }
 }
 
+/* The picture may be hardly taller than the panel. */
+@media (max-width: 52rem) and (orientation: portrait) {
+  .ends { padding-block: 0.25rem; }
+  .panel { gap: 0; padding: 0.2rem; }
+  .switch { padding-bottom: 0; }
+}
+
 /* On a phone that's held sideways there's no cloth to spare, so they make a bar under the picture. */
 @media (max-height: 32rem) and (orientation: landscape) {
   .ends { flex-direction: column-reverse; align-items: stretch; justify-content: flex-start; gap: 0; padding: 0; }

@@ -78,10 +78,15 @@ h1 { font-size: 1.7rem; }
 
 /* On a narrow screen the zipper goes above the controls, and stays in view while they scroll. */
 @media (max-width: 52rem) and (orientation: portrait) {
-  .play { grid-template: "heading" auto "scene" minmax(12rem, 1fr) "controls" minmax(0, 21rem) / minmax(0, 1fr); }
+  /* The picture is tall enough for the panel, with a touch screen's buttons. The slider grows with
+     it, so in a very tall window the controls take the height that would bring it under Join. */
+  .play {
+    --controls: max(21rem, 100% + 27rem - 240vw);
+    grid-template: "heading" auto "scene" minmax(12.7rem, 1fr) "controls" minmax(0, var(--controls)) / minmax(0, 1fr);
+  }
 
   /* The aim's room comes out of the picture, so the buttons below it stay where they are. */
-  .play:has(:global(.aim)) { grid-template-rows: auto minmax(8.7rem, 1fr) minmax(0, 24.3rem); }
+  .play:has(:global(.aim)) { grid-template-rows: auto minmax(9.4rem, 1fr) minmax(0, calc(var(--controls) + 3.3rem)); }
   .heading { padding: 0.45rem 0.8rem; gap: 0 0.6rem; }
   h1 { font-size: 1.25rem; }
   .number { font-size: 0.9rem; }
