@@ -19,24 +19,21 @@
 .offer { width: 6.4rem; }
 .offer p { margin: 0.15rem 0 0; font-size: 0.8rem; font-weight: 600; line-height: 1.2; text-align: center; }
 
-/* In a small scene, the right is for Join, and then for the badge. */
-@media (max-width: 52rem), (max-height: 32rem) {
-  .ends { flex-direction: row; align-items: start; justify-content: space-between; padding: 0.5rem; }
+/* Over the controls, the picture may be hardly taller than the panel. The right is for Join, and
+   then for the badge. */
+@media (max-width: 52rem) and (orientation: portrait) {
+  .ends { flex-direction: row; align-items: start; justify-content: space-between; padding: 0.25rem 0.5rem; }
+  .panel { gap: 0; padding: 0.2rem; }
+  .switch { padding-bottom: 0; }
   button { padding-inline: 0.5rem; }
 }
 
-/* The picture may be hardly taller than the panel. */
-@media (max-width: 52rem) and (orientation: portrait) {
-  .ends { padding-block: 0.25rem; }
-  .panel { gap: 0; padding: 0.2rem; }
-  .switch { padding-bottom: 0; }
-}
-
-/* On a phone that's held sideways there's no cloth to spare, so they make a bar under the picture. */
-@media (max-height: 32rem) and (orientation: landscape) {
-  .ends { flex-direction: column-reverse; align-items: stretch; justify-content: flex-start; gap: 0; padding: 0; }
+/* Beside the controls, a small window has no cloth to spare. Nor has a tall one, since the slider
+   grows with the height. There they make a bar, in a row of their own under the picture. */
+@media ((orientation: landscape) or (width > 52rem)) and ((max-height: 32rem) or (max-width: calc(43rem + 35vh))) {
+  .ends { grid-area: ends; flex-direction: column-reverse; align-items: stretch; gap: 0; padding: 0; }
   .panel, .offer { display: flex; align-items: center; width: auto; border-radius: 0; box-shadow: none; }
-  .panel { height: var(--ends-bar); }
+  .offer { padding-bottom: 0; }
   .switch { display: flex; flex: 2; flex-direction: row-reverse; padding: 0; border: 0; }
-  .panel button, .offer p { flex: 1; min-width: 0; padding-inline: 0; }
+  .panel button, .offer p { flex: 1; min-width: 0; margin: 0; padding-inline: 0; }
 }

@@ -124,7 +124,7 @@ test "in any window, the panel and Join's offer cover no slider, heading or stat
   (address, halves, end) = each(
     ("/?puzzle=jeans", "", "Bottom"),
     ("/?set=r-rr", "AAaAA a", "Top"),
-    ("/?set=r-rr", "AAa aa", "Bottom"),
+    ("/?set=r-rr.r-rrr", "AAa b", "Bottom"),
   )
   tab = open_window(address, 320, 568, has_touch: each(true, false))
   tab.set_reduced_motion(true)

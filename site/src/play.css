@@ -1,6 +1,6 @@
 .play {
   display: grid;
-  grid-template: "scene heading" auto "scene controls" minmax(0, 1fr) / minmax(0, 1fr) 28rem;
+  grid-template: "scene heading" auto "scene controls" minmax(0, 1fr) "ends controls" auto / minmax(0, 1fr) min(28rem, 58%);
   min-height: 0;
 }
 
@@ -96,8 +96,6 @@ h1 { font-size: 1.7rem; }
 
 /* On a phone that's held sideways, the heading gives up its room to the segments. */
 @media (max-height: 32rem) and (orientation: landscape) {
-  .play { --ends-bar: 2.5rem; grid-template-columns: minmax(0, 1fr) min(28rem, 58%); }
-  .scene { margin-bottom: var(--ends-bar); }
   .heading { padding-block: 0.3rem 0; }
   h1 { font-size: 1.15rem; }
   .advice:not(:has(a)) { display: none; }

@@ -30,7 +30,7 @@ svg { width: 100%; max-width: 5.6rem; height: auto; }
 
 /* Where room is short, the pieces stand in rows, with each one's turned self beside it. The columns
    come in twos, so that no row ends between a pair. */
-@media (max-width: 52rem) and (orientation: portrait), (max-height: 32rem) {
+@media (max-width: 52rem), (max-height: 32rem) {
   .tray {
     --column: minmax(max(3rem, var(--share, 0%)), 1fr);
     grid-auto-flow: row;
