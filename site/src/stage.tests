@@ -158,3 +158,15 @@ test "the top's slider is pulled upward, and goes back even if the end is switch
   wait(2s)
   expect slider_height(tab) == 1.0
 }
+
+test "a screen reader hears of one tooth, or of several teeth, at either end" {
+  (end, piece, name) = each(
+    ("Bottom", "B", "The zipper, with 1 tooth on the left and 3 on the right"),
+    ("Bottom", "A", "The zipper, with 3 teeth on the left and 1 on the right"),
+    ("Top", "B", "The top of the zipper, with 1 tooth on the left and 3 on the right"),
+  )
+  tab = open_tab("/?puzzle=purse")
+  tab.click(end)
+  tab.click("Add {piece}")
+  expect tab.name_of(css(".stage")) == name
+}
