@@ -205,6 +205,14 @@ fn take_step(tab: BrowserTab, edit game: Game, likely_steps: [Step], edit rng: r
   }
 }
 
+fn expect_picture_name(tab: BrowserTab, game: Game) {
+  tapes = game.tapes()
+  subject = if game.is_at_top { "The top of the zipper" } else { "The zipper" }
+  left = tapes.left.size.with_noun("tooth", "teeth")
+  expect tab.name_of(css(".stage"))
+    == "{subject}, with {left} on the left and {tapes.right.size} on the right"
+}
+
 fn expect_aim(tab: BrowserTab, game: Game) {
   other = if game.is_at_top { "bottom" } else { "top" }
   tapes = game.other_tapes()
@@ -234,6 +242,7 @@ fn expect_told(tab: BrowserTab, game: Game) {
   expect listed_halves(tab) == "{game.bottom} {game.top}"
   expect chosen_end(tab) == if game.is_at_top { "Top" } else { "Bottom" }
   expect_status(tab, game.tapes(), is_at_top: game.is_at_top)
+  expect_picture_name(tab, game)
   expect_aim(tab, game)
   expect_loop(tab, game)
   expect tab.texts(css(".offer p")).first() == game.meeting().map(
