@@ -5,6 +5,7 @@ import ./motion
 import ./segment { Segment, Side, Tooth }
 import ./tape
 import ./teeth
+import ./words
 import ./zipper { Zipper }
 
 // One half, with its own slider. The top is drawn as it's seen from that end, growing upward, and
@@ -39,9 +40,9 @@ view Drawing(
   camera = moving.camera
   upward = if end == :top { 1.0 } else { -1.0 }
   label = if end == :top {
-    "The top of the zipper, with {zipper.right.size} teeth on the left and {zipper.left.size} on the right"
+    words.picture_name("The top of the zipper", left: zipper.right.size, right: zipper.left.size)
   } else {
-    "The zipper, with {zipper.left.size} teeth on the left and {zipper.right.size} on the right"
+    words.picture_name("The zipper", left: zipper.left.size, right: zipper.right.size)
   }
 
   // The box is far narrower than any window, so its height alone sets the scale.

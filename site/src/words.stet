@@ -19,6 +19,11 @@ pub fn describe_piece(piece: Segment) -> Text {
   "Left: {teeth_names(piece.left)}. Right: {teeth_names(piece.right)}."
 }
 
+pub fn picture_name(subject: Str, left: Size, right: Size) -> Text {
+  noun = if left == 1 { "tooth" } else { "teeth" }
+  "{subject}, with {left} {noun} on the left and {right} on the right"
+}
+
 pub fn headline(state: State, slider: Int, end: End) -> Text {
   claim (result == "Zipped!") == (state is :closed)
   claim if state is :open(behind, tail) {
