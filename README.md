@@ -14,11 +14,13 @@ It's written in Stet, and needs Node 22.15 or later to build. Stet's pages are e
 - **Turn** and **Remove** act on the last segment, or on the one whose letter you've clicked. Drag a letter to move it.
 - **Hint** names a next segment, or says how many to take back.
 - The **Workshop** searches a set as you design it, and **Surprise me** invents one that closes. A set has up to five segments, with one to four teeth on a tape. Its **Undo** brings back any design that was replaced, until the page is reloaded. A double click or tap on a segment's × removes just that one. A saved design that can't be read gives way to the one that a newcomer gets.
-- With the sound on, each pair that the slider climbs past plays its shape's note, a jam plays a low note, and closing plays a fanfare. On the way back, the slider plays the pair that it comes to. Only the slider at your end is heard.
+- With the sound on, each pair that the slider climbs past plays its shape's note, a jam plays a low note, and any step that leaves the zipper closed plays a fanfare, even one that's then undone. On the way back, the slider plays the pair that it comes to. Only the slider at your end is heard.
 
 Your chains and best results are kept in the browser. Two tabs on the same puzzle show the same chain, and Undo in either can take back what the other did. Leaving or reloading a puzzle forgets its Undo.
 
-Undo and Redo stay where they are on the screen, and leave the focus where it is, even when they bring back a win or run out of steps. Closing the zipper by an edit puts the focus on **Next puzzle**, and so does opening a puzzle that's closed. Another tab's step doesn't.
+Undo and Redo stay where they are on the screen, and leave the focus where it is, even when they bring back a win or run out of steps. Closing the zipper by an edit puts the focus on **Next puzzle**, and so does opening a puzzle that's closed. Another tab's step doesn't. Undo can move in just one case: if it takes back another tab's step at the other end, and so brings up the aim for the first time.
+
+On a phone from 320 by 568 up, held either way, and in any larger window, no control needs sideways scrolling, by touch or by mouse. The panel with Top, Bottom and Mirror, and Join's offer, never cover the slider, the heading or the status line. They lie on the cloth, or in a bar under the picture where there's too little of it. Nothing is promised in a smaller window.
 
 ### From both ends
 
@@ -95,9 +97,11 @@ These are only tested:
 - That following hints one after another reaches the end.
 - That a hint's words, the heading and the badge give the right segment and the right numbers.
 - What the page draws and says. The status line, the teeth, the outlines, the jam's mark and the slider's height are compared with a plain model at each step of all twelve solutions, and after each of 30 random moves on each of 14 sets. The slider is watched as it climbs, to see that it's never drawn past a mismatch.
-- The same at both ends, along with the dimming, the aim, Join's offer, and the loop's offer and marks, after each of 45 random moves in 14 games, six of which press X too. That the top's picture is the right way round has only fixed examples.
+- The same at both ends, along with the picture's name, the dimming, the aim, Join's offer, and the loop's offer and marks, after each of 45 random moves in 14 games, six of which press X too. That the top's picture is the right way round has only fixed examples.
 - That the buttons make the right edits, and selecting, switching ends, undo, redo and reloading, by those same random moves, in one tab and shared between two. The other keys, the Cut button, dragging, addresses and saves from before there were halves have only fixed examples.
-- That each of the workshop's controls changes just its own part of a design, and that Undo and Redo go through every design, by random clicks.
+- That Undo and Redo go through every step of a game, and keep the puzzle, the focus and their place on the screen, in one random game in each of eight windows. Their keys, and the focus in a second tab, have only fixed examples.
+- That each of the workshop's controls changes just its own part of a design, and that Undo and Redo go through every design, by random clicks. That a double press removes or adds just one segment, in designs of two to five.
+- That no control needs sideways scrolling, on eight screens and dialogs, and that the panel and Join's offer cover nothing, in three games. Both are measured in 28 windows, by touch and by mouse.
 - That the status line's teeth are whole, fill its row and move no button, for tails of up to 56 in six windows, and for one tail at 57 widths. Opening the whole tail has only fixed examples.
 - That the tray's buttons are all one size, with each segment next to its turned self, for one to five segments in 48 windows from 360 wide upward. With up to three segments, Turn and Remove show at 360 by 640, and in three examples so do the aim, the switch and Join, with Cut in one of them.
 - That the offer of a loop moves neither the tray nor the tools, and stays clear of them and of the picture, for three chains in six windows.
@@ -105,14 +109,14 @@ These are only tested:
 - That each pair that the slider climbs past plays its shape's note, once and in order, even when the slider jumps, and that switching ends plays nothing.
 - That a jam plays the low note and only closing plays the fanfare, and that the switch brings silence, at random moments and from either of two tabs.
 
-The tests listen to a fake speaker, so none hears what the browser's own audio makes of a note. All but one of the tests of layout use a mouse. On a touch screen the buttons are larger, and REVIEWS.md lists what doesn't fit there.
+The tests listen to a fake speaker, so none hears what the browser's own audio makes of a note. A touch screen's buttons are larger, and the tests of layout use a mouse unless they say otherwise here, apart from Undo's and a few examples. A wider font than Chromium's could wrap a line that they find whole.
 
     stet prove --thorough
-    stet test --thorough --scripts    # most of the page's tests need Chromium, which measures the tail's row
+    stet test --thorough --scripts    # most of the page's tests need Chromium, which measures the layout
 
 ## The code
 
-It's all in site/src, with each file's tests and styles beside it. model.tests has the plain model that play.tests compares the page with, and cutting.tests has the page's examples of loops.
+It's all in site/src, with each file's tests and styles beside it. model.tests has the plain model that play.tests compares the page with, and cutting.tests has the page's examples of loops. undoing.tests keeps Undo in its place, and fitting.tests measures the page in the windows that devices.tests lists.
 
 | | Files |
 |-|-|
@@ -120,6 +124,6 @@ It's all in site/src, with each file's tests and styles beside it. model.tests h
 | What the search's limits mean, for its claims | reach |
 | Other plain code | board, sketch, notation, progress, screen, geometry, camera, row, words, commands |
 | State | game, designs, motion, saved, sound, speaker |
-| Views | app, frame, play, stage, tape, teeth, tray, status, aids, strip, ends, shelf, help, workshop, bench |
+| Views | app, frame, play, stage, tape, teeth, tray, status, aids, strip, room, ends, shelf, help, workshop, bench |
 
 The page uses Stet's look, icons, dialog, toasts, tooltips and shortcuts, with extra/sortable for the chain, and extra/undo for its history and the workshop's. It leaves out extra/zoomable, which pans over a fixed picture: here the view has to follow the slider by itself, and only the rows in view are drawn. It leaves out widgets/tabs too, since each screen has an address of its own, and Bottom and Top have no panels: they change what the picture and the same controls act on.

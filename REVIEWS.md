@@ -1,5 +1,7 @@
 # Reviews
 
+The six bugs below have since been fixed, and the owner has left the other points as they are.
+
 ## 2027-01-09, second review, at 878e754
 
 This one looked where the review below didn't. No code has changed since, so that one's findings still stand. No wrong answer or panic was found. There are three bugs, and the first can lose a chain. Chains are written as in TICKET.md.
