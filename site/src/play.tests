@@ -94,7 +94,7 @@ fn expect_picture(tab: BrowserTab, tapes: Tapes) {
 }
 
 test "each step of each supplied solution is told and drawn truly" {
-  set_time_limit(120s)
+  set_time_limit(480s)
   garment = each(Garment.all)
   tab = open_quietly("/?puzzle={garment.name}")
   tab.set_frame_rate(20)

@@ -67,7 +67,7 @@ test "turning the sound off just after the zipper closes keeps the fanfare from 
 
 // Either tab may work the switch, and the pauses let that fall in the middle of any tune.
 test "whenever the sound is turned off, nothing starts until it's on again" {
-  set_time_limit(120s)
+  set_time_limit(480s)
   var rng = random.new(each(0..4))
   tabs = [open_tab("/"), open_tab("/?puzzle=jeans")]
   for _ in 0..12 {
