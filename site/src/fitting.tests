@@ -96,6 +96,16 @@ test "on a phone, the panel leaves the status line whole, and Turn and Remove in
   }
 }
 
+test "on a phone, a jam at the top and a long hint leave Turn and Remove in view" {
+  tab = open_window("/?puzzle=jeans", 360, 640, has_touch: true)
+  for name in ["Add B turned", "Top", "Add B", "Hint"] { tab.tap(name) }
+  expect tab.is_visible("Jammed at tooth 1 from the top")
+  expect tab.is_visible("This chain can never close. There's a way on if you take back 1.")
+  for name in ["Turn", "Remove"] {
+    expect is_within(tab.bounding_box(name), tab.bounding_box(css(".frame")))
+  }
+}
+
 test "in a small, wide window, the panel and Join's offer leave the slider and the heading in view" {
   (width, height) = each((600, 520), (683, 625))
   tab = open_window("/?set=r-rr", width, height, has_touch: false)
