@@ -13,6 +13,15 @@ import ./zipper { count_fitting }
 // The board as a step left it, and the end where that step was made.
 data Step { board: Board, made_at: End = :bottom }
 
+// What can bring a step, and what the step then does besides changing the board. Each one puts the
+// hint away, and so does going to the other end, which always lets go of the picked letter too.
+table Cause    | keeps_pick: Bool | win_takes_focus: Bool | saves_and_sounds: Bool {
+  turn_or_move | true             | true                  | true
+  other_edit   | false            | true                  | true
+  undo_or_redo | false            | false                 | true
+  another_tab  | false            | false                 | false
+}
+
 // Saved text can be edited, so it may hold halves that should have become one.
 fn saved_halves(puzzle: Puzzle) -> Halves {
   saved.progress.draft(puzzle).settled(:bottom).settled(:top)
@@ -28,9 +37,6 @@ pub helper game(puzzle: Puzzle) {
 
   // The answer to the latest request for a hint, which lasts until the chain or the end changes.
   pub var tip: Hint? = none
-
-  // Whether Undo, Redo or another tab brought the board, and not an edit that was made here.
-  pub var is_replayed = false
 
   pub live board = @latest.board
   pub live halves = @board.halves()
@@ -48,6 +54,10 @@ pub helper game(puzzle: Puzzle) {
   // The position on the board of the segment that the player has picked out, in the player's half.
   pub live selected = @board.links.find_where(link => link.id == @selected_id)
 
+  // Whether the button that leads on to the next puzzle takes the focus. It does when the puzzle
+  // opens closed, and at the step that closes it, but not at one that only keeps it closed.
+  pub var onward_takes_focus = @is_closed
+
   pub fn go_to(wanted: End) {
     reached: End = if @is_closed { :bottom } else { wanted }
     if reached == @end { return }
@@ -56,16 +66,41 @@ pub helper game(puzzle: Puzzle) {
     @tip = none
   }
 
-  fn step_to(take next: Board) {
-    if next != @board {
-      @history.record(replace(edit @latest, Step { board: next, made_at: @end }))
+  // Every step ends here, once it's in the history. `at` is the end to leave the player at.
+  fn arrive(take step: Step, cause: Cause, take at: End) {
+    was_closed = copy @is_closed
+    @latest = step
+    @tip = none
+    if not cause.keeps_pick { @selected_id = none }
+    @onward_takes_focus = cause.win_takes_focus and @is_closed and not was_closed
+    go_to(at)
+    if cause.saves_and_sounds {
+      saved.record(puzzle, @halves, at)
+      sound.announce(@zipper.state())
     }
-
-    @is_replayed = false
-    settle(@end)
   }
 
-  fn change(change: Change) { step_to(@board.after(@end, change)) }
+  // An edit that changes nothing gives Undo nothing to take back, but is otherwise like any other.
+  fn edit_to(take next: Board, cause: Cause) {
+    if next == @board { return arrive(@latest, cause, @end) }
+    @history.record(@latest)
+    arrive(Step { board: next, made_at: @end }, cause, @end)
+  }
+
+  fn change(change: Change) {
+    cause: Cause = if change is :turn(_) | :move(_, _) { :turn_or_move } else { :other_edit }
+    edit_to(@board.after(@end, change), cause)
+  }
+
+  pub fn undo() {
+    var earlier = @latest
+    if @history.undo(edit earlier) { arrive(earlier, :undo_or_redo, @latest.made_at) }
+  }
+
+  pub fn redo() {
+    var later = @latest
+    if @history.redo(edit later) { arrive(later, :undo_or_redo, later.made_at) }
+  }
 
   // Another tab may be playing this puzzle too. What it does is a step here, which Undo can take
   // back, so that neither tab's chain is saved over the other's unseen.
@@ -75,31 +110,13 @@ pub helper game(puzzle: Puzzle) {
     draft = saved_halves(puzzle)
     if draft == @halves { return }
     step = Step { board: Board(puzzle.segments, draft), made_at: saved.progress.made_at(puzzle) }
-    @history.record(replace(edit @latest, step))
-    @is_replayed = true
-    @selected_id = none
-    @tip = none
-    go_to(@end)
-  }
-
-  // Every change that's made in this tab ends here.
-  fn settle(made_at: End) {
-    @tip = none
-    saved.record(puzzle, @halves, made_at)
-    go_to(made_at)
-    sound.wake()
-    match @zipper.state() {
-      :jammed(_, _) => sound.jam()
-      :closed => sound.fanfare()
-      else => {}
-    }
+    @history.record(@latest)
+    arrive(step, :another_tab, @end)
   }
 
   // A closed zipper takes no more, so that one click too many can't open it again.
   pub fn add(piece: Segment) {
-    if @is_closed { return }
-    @selected_id = none
-    change(:add(piece))
+    if not @is_closed { change(:add(piece)) }
   }
 
   pub fn select(at: Size) {
@@ -117,10 +134,7 @@ pub helper game(puzzle: Puzzle) {
 
   pub fn turn() { change(:turn(@target else return)) }
 
-  pub fn remove() {
-    change(:remove(@target else return))
-    @selected_id = none
-  }
+  pub fn remove() { change(:remove(@target else return)) }
 
   pub fn move(from: Size, to: Size) {
     go_to(@board.end_of(from))
@@ -130,28 +144,19 @@ pub helper game(puzzle: Puzzle) {
   pub live can_mirror = not @is_closed and not @chain.is_empty()
 
   pub fn mirror() {
-    if not @can_mirror { return }
-    @selected_id = none
-    step_to(@board.after_mirror(@end))
+    if @can_mirror { edit_to(@board.after_mirror(@end), :other_edit) }
   }
 
-  fn cut(cutting: Change) {
-    change(cutting)
-    @selected_id = none
-  }
+  fn keep(count: Size) { change(@board.cutting_back(@end, count)) }
 
-  fn keep(count: Size) { cut(@board.cutting_back(@end, count)) }
-
-  pub fn start_over() { cut(:keep(0, 0)) }
+  pub fn start_over() { change(:keep(0, 0)) }
 
   pub fn join() {
-    if @offer is some(found) { cut(:keep(found.first, found.last)) }
+    if @offer is some(found) { change(:keep(found.first, found.last)) }
   }
 
   pub fn cut_loop() {
-    if @offered_loop is none { return }
-    @selected_id = none
-    step_to(@board.after_cut(@end))
+    if @offered_loop is not none { edit_to(@board.after_cut(@end), :other_edit) }
   }
 
   pub fn unjam() { keep(count_fitting(@halves.seen_from(@end))) }
@@ -167,20 +172,5 @@ pub helper game(puzzle: Puzzle) {
     } else if not @is_closed {
       @tip = hint.hint_at(puzzle, saved.progress, @halves, @end)
     }
-  }
-
-  pub fn undo() {
-    made_at = copy @latest.made_at
-    if not @history.undo(edit @latest) { return }
-    @is_replayed = true
-    @selected_id = none
-    settle(made_at)
-  }
-
-  pub fn redo() {
-    if not @history.redo(edit @latest) { return }
-    @is_replayed = true
-    @selected_id = none
-    settle(@latest.made_at)
   }
 }

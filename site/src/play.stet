@@ -70,7 +70,7 @@ view Table(puzzle: Puzzle, game: game) {
     <div class="controls">
       <Status zipper={game.zipper} end={game.end}>
         match game.zipper.state() {
-          :closed => <Onward next={puzzle.garment?.next()} wants_focus={not game.is_replayed}/>
+          :closed => <Onward next={puzzle.garment?.next()} takes_focus={game.onward_takes_focus}/>
           :jammed(_, _) => <button
             data-tip="Take back the segment that jammed, and any after it"
             on.click={game.unjam()}
@@ -97,16 +97,13 @@ view Table(puzzle: Puzzle, game: game) {
   </main>
 }
 
-view Onward(next: Garment?, wants_focus: Bool) {
-  // Only the step that closes the zipper moves the focus, and not a Cut that keeps it closed.
-  var takes_focus = wants_focus
-
+view Onward(next: Garment?, takes_focus: Bool) {
   if next is some(garment) {
-    <a class="button primary" href="?puzzle={garment.name}" autofocus={@takes_focus}>
+    <a class="button primary" href="?puzzle={garment.name}" autofocus={takes_focus}>
       "Next puzzle" <Icon name={icons.arrow_right}/>
     </a>
   } else {
-    <button class="primary" autofocus={@takes_focus} on.click={frame.open_shelf()}>
+    <button class="primary" autofocus={takes_focus} on.click={frame.open_shelf()}>
       "More puzzles"
     </button>
   }

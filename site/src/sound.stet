@@ -2,6 +2,7 @@
 import ./saved
 import ./segment { Tooth }
 import ./speaker { Speaker }
+import ./zipper { State }
 
 fn is_muted() -> Bool { saved.settings.is_muted }
 
@@ -18,10 +19,18 @@ table pitch(tooth: Tooth) -> F64 {
 
 pub fn tooth(passed: Tooth) { pluck(pitch(passed), seconds: 0.12) }
 
-pub fn jam() { pluck(110.0, seconds: 0.25, volume: 0.25) }
+// The sound of a step that leaves the player's half in this state.
+pub fn announce(state: State) {
+  wake()
+  match state {
+    :jammed(_, _) => pluck(110.0, seconds: 0.25, volume: 0.25)
+    :closed => fanfare()
+    :empty | :open(_, _) => {}
+  }
+}
 
 // Each note waits here and not in the browser, so that the switch can still stop it.
-pub action fanfare() {
+action fanfare() {
   overlap if running
 
   await sleep(700ms)
