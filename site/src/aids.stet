@@ -12,7 +12,7 @@ pub view Aids(game: game) {
       <Icon name={icons.lightbulb}/>{button_label(game.tip)}
     </button>
     <p class="tip" aria-live="polite">
-      if game.tip is some(tip) { {words.hint_text(tip, game.chain.size)} }
+      if game.tip is some(tip) { {words.hint_text(tip, game.half.size)} }
     </p>
     if game.tip is none {
       <label>

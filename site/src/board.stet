@@ -213,8 +213,8 @@ fn Board.apply(edit self, end: End, change: Change) {
   }
 }
 
-// The change that cuts the half at this end back to `count` segments, and leaves the other alone.
-pub fn Board.cutting_back(self, end: End, count: Size) -> Change {
+// The change that takes the half at this end back to `count` segments, and leaves the other alone.
+pub fn Board.taking_back(self, end: End, count: Size) -> Change {
   claim result is :keep(first, last)
     and (if end == :bottom { first } else { last }) == count
     and (if end == :bottom { last } else { first }) == @halves().half(end.other()).size
@@ -228,7 +228,7 @@ fn Board.settled(take self, end: End) -> Board {
   var board = self
   if not closes(board.chain()) {
     if not closes(board.halves().half(end)) { return board }
-    board.apply(end, board.cutting_back(end.other(), 0))
+    board.apply(end, board.taking_back(end.other(), 0))
   }
 
   board.gap = board.links.size

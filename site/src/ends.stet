@@ -25,7 +25,7 @@ pub view Ends(game: game) {
       </button>
     </div>
     <div aria-live="polite">
-      if game.offer is some(meeting) {
+      if game.offered_join is some(meeting) {
         <div class="offer">
           <p>{words.meeting_text(meeting)}</p>
           <button

@@ -24,7 +24,7 @@ table Cause    | keeps_pick: Bool | win_takes_focus: Bool | saves_and_sounds: Bo
 
 // Saved text can be edited, so it may hold halves that should have become one.
 fn saved_halves(puzzle: Puzzle) -> Halves {
-  saved.progress.draft(puzzle).settled(:bottom).settled(:top)
+  saved.progress.halves(puzzle).settled(:bottom).settled(:top)
 }
 
 pub helper game(puzzle: Puzzle) {
@@ -42,11 +42,11 @@ pub helper game(puzzle: Puzzle) {
   pub live halves = @board.halves()
 
   // These two are the half that the player is at.
-  pub live chain: List<Segment> = @halves.half(@end)
+  pub live half: List<Segment> = @halves.half(@end)
   pub live zipper = @halves.zipper(@end)
 
   pub live is_closed = @halves.zipper(:bottom).state() is :closed
-  pub live offer = meeting.find(@halves)
+  pub live offered_join = meeting.find(@halves)
   pub live offered_loop = @board.loop_at(@end)
   pub live can_undo = @history.can_undo()
   pub live can_redo = @history.can_redo()
@@ -105,11 +105,11 @@ pub helper game(puzzle: Puzzle) {
   // Another tab may be playing this puzzle too. What it does is a step here, which Undo can take
   // back, so that neither tab's chain is saved over the other's unseen.
   task follow_other_tabs {
-    restart on saved.progress.draft(puzzle)
+    restart on saved.progress.halves(puzzle)
 
-    draft = saved_halves(puzzle)
-    if draft == @halves { return }
-    step = Step { board: Board(puzzle.segments, draft), made_at: saved.progress.made_at(puzzle) }
+    theirs = saved_halves(puzzle)
+    if theirs == @halves { return }
+    step = Step { board: Board(puzzle.segments, theirs), made_at: saved.progress.made_at(puzzle) }
     @history.record(@latest)
     arrive(step, :another_tab, @end)
   }
@@ -126,7 +126,7 @@ pub helper game(puzzle: Puzzle) {
   }
 
   // Turning and removing act on the selected segment, or else on the one next to the gap.
-  pub live target: Size? = if @chain.is_empty() {
+  pub live target: Size? = if @half.is_empty() {
     none
   } else {
     @selected else (if @end == :bottom { @board.gap - 1 } else { @board.gap })
@@ -141,25 +141,25 @@ pub helper game(puzzle: Puzzle) {
     change(:move(from, to))
   }
 
-  pub live can_mirror = not @is_closed and not @chain.is_empty()
+  pub live can_mirror = not @is_closed and not @half.is_empty()
 
   pub fn mirror() {
     if @can_mirror { edit_to(@board.after_mirror(@end), :other_edit) }
   }
 
-  fn keep(count: Size) { change(@board.cutting_back(@end, count)) }
+  fn take_back_to(count: Size) { change(@board.taking_back(@end, count)) }
 
   pub fn start_over() { change(:keep(0, 0)) }
 
   pub fn join() {
-    if @offer is some(found) { change(:keep(found.first, found.last)) }
+    if @offered_join is some(found) { change(:keep(found.first, found.last)) }
   }
 
   pub fn cut_loop() {
     if @offered_loop is not none { edit_to(@board.after_cut(@end), :other_edit) }
   }
 
-  pub fn unjam() { keep(count_fitting(@halves.seen_from(@end))) }
+  pub fn unjam() { take_back_to(count_fitting(@halves.seen_from(@end))) }
 
   pub live hinted_piece = if @tip is some(:go_on(more)) { more.first() } else { none }
 
@@ -168,7 +168,7 @@ pub helper game(puzzle: Puzzle) {
     if @hinted_piece is some(piece) {
       add(piece)
     } else if @tip is some(:go_back(count, _)) {
-      keep(count)
+      take_back_to(count)
     } else if not @is_closed {
       @tip = hint.hint_at(puzzle, saved.progress, @halves, @end)
     }

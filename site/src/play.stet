@@ -64,7 +64,7 @@ view Table(puzzle: Puzzle, game: game) {
           preview={if game.is_closed { none } else { @pointed_at }}
         />
       }
-      if game.is_closed { <Patch puzzle={puzzle} length={game.chain.size}/> }
+      if game.is_closed { <Patch puzzle={puzzle} length={game.board.links.size}/> }
     </div>
     <Heading puzzle={puzzle}/>
     <div class="controls">

@@ -7,10 +7,13 @@ import ./segment { Segment }
 import ./tail { is_made_of }
 import ./zipper { closes, is_solution }
 
-// The texts are chains, as notation.stet writes them. `draft` is the bottom half, and `best` is
-// empty until the zipper has been closed. `made_at` is the end where the latest step was made,
-// which another tab needs in order to undo it.
-pub data Attempt { draft: Text = "", best: Text = "", top: Text = "", made_at: End = :bottom }
+// The texts are chains, as notation.stet writes them. `best` is empty until the zipper has been
+// closed. `made_at` is the end where the latest step was made, which another tab needs in order to
+// undo it.
+pub data Attempt { bottom: Text = "", best: Text = "", top: Text = "", made_at: End = :bottom }
+
+// Players' saves have the bottom half under this name.
+pub Attempt is Json { bottom as "draft" }
 
 // The key is a puzzle's set, so homemade puzzles are remembered just as supplied ones are.
 pub data Progress { attempts: Map<Text, Attempt> = Map() }
@@ -20,12 +23,12 @@ fn Progress.attempt(self, puzzle: Puzzle) -> Attempt {
   @attempts.get(notation.write_set(puzzle.segments)) else Attempt {}
 }
 
-pub fn Progress.draft(self, puzzle: Puzzle) -> Halves {
+pub fn Progress.halves(self, puzzle: Puzzle) -> Halves {
   claim is_made_of(puzzle.pieces, result.bottom) and is_made_of(puzzle.pieces, result.top)
 
   attempt = @attempt(puzzle)
   Halves {
-    bottom: notation.read_chain(puzzle.segments, attempt.draft) else [],
+    bottom: notation.read_chain(puzzle.segments, attempt.bottom) else [],
     top: notation.read_chain(puzzle.segments, attempt.top) else [],
   }
 }
@@ -66,7 +69,7 @@ pub fn Progress.record(edit self, puzzle: Puzzle, halves: Halves, made_at: End) 
   require halves.top.all(piece => puzzle.pieces.has(piece))
 
   spec before = old self
-  claim @draft(puzzle) == halves and @made_at(puzzle) == made_at
+  claim @halves(puzzle) == halves and @made_at(puzzle) == made_at
   claim @best(puzzle)
     == if is_solution(halves.bottom) {
       some(min(halves.bottom.size, before.best(puzzle) else halves.bottom.size))
@@ -98,10 +101,10 @@ pub fn Progress.record(edit self, puzzle: Puzzle, halves: Halves, made_at: End) 
   chain = halves.bottom
   is_best = closes(chain) and (@best(puzzle) is not some(best) or chain.size < best)
   edit attempt = @attempts.get_or_insert(notation.write_set(puzzle.segments), Attempt {})
-  attempt.draft = notation.write_chain(chain)
+  attempt.bottom = notation.write_chain(chain)
   attempt.top = notation.write_chain(halves.top)
   attempt.made_at = made_at
-  if is_best { attempt.best = attempt.draft }
+  if is_best { attempt.best = attempt.bottom }
 }
 
 pub fn Progress.first_open(self) -> Garment? {

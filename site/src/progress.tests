@@ -45,19 +45,19 @@ test "both halves are saved, with the end where the step was made" {
   var progress = Progress {}
   progress.record(puzzle, halves_of(Garment.hoodie.set, "BABa bab"), :top)
   loaded = json.decode<Progress>(json.encode(progress))
-  expect write_halves(loaded.draft(puzzle)) == "BABa bab" and loaded.made_at(puzzle) == :top
+  expect write_halves(loaded.halves(puzzle)) == "BABa bab" and loaded.made_at(puzzle) == :top
   expect loaded.best(puzzle) is none
 }
 
 test "progress from before there were halves is a bottom half, and keeps its best" {
   puzzle = Garment.purse.puzzle()
   loaded = json.decode<Progress>(`{"attempts":{"srd-s.r-rdr":{"draft":"A","best":"AB"}}}`)
-  expect write_halves(loaded.draft(puzzle)) == "A " and loaded.best(puzzle) == 2
+  expect write_halves(loaded.halves(puzzle)) == "A " and loaded.best(puzzle) == 2
 }
 
 test "a half that can't be read doesn't cost the other" {
-  (draft, top, kept) = each(("A", "Z", "A "), ("Z", "b", " b"))
+  (bottom, top, kept) = each(("A", "Z", "A "), ("Z", "b", " b"))
   var progress = Progress {}
-  progress.attempts[Garment.purse.set] = Attempt { draft, top }
-  expect write_halves(progress.draft(Garment.purse.puzzle())) == kept
+  progress.attempts[Garment.purse.set] = Attempt { bottom, top }
+  expect write_halves(progress.halves(Garment.purse.puzzle())) == kept
 }

@@ -68,7 +68,7 @@ view Drawing(
     for side in Side.all {
       <tape.Backing side={side} opening={opening} camera={camera}/>
     }
-    <tape.End height={-2.1} is_top={false}/>
+    <tape.Hem height={-2.1} is_top={false}/>
     <Stop height={-1.45}/>
     <tape.Wanted zipper={zipper} opening={opening} camera={camera}/>
     for side in Side.all {
@@ -90,7 +90,7 @@ view Drawing(
     <tape.Jam zipper={zipper} opening={opening}/>
     if zipper.state() is :closed {
       <g class="finish">
-        <tape.End height={F64(zipper.slider) + motion.overrun + 0.7} is_top/>
+        <tape.Hem height={F64(zipper.slider) + motion.overrun + 0.7} is_top/>
         <Stop height={F64(zipper.slider) + motion.overrun + 0.5}/>
       </g>
     }

@@ -29,7 +29,7 @@ pub view Backing(side: Side, opening: Opening, camera: Camera) {
 }
 
 // The cloth that goes across an end of the zipper, and runs on from `height` out of sight.
-pub view End(height: F64, is_top: Bool) {
+pub view Hem(height: F64, is_top: Bool) {
   cloth = "M{-cloth_outer} 0H{cloth_outer}V{cloth_outer}H{-cloth_outer}Z"
 
   <g transform="translate(0 {y_of(height)}) scale(1 {if is_top { -1 } else { 1 }})">
