@@ -1,5 +1,6 @@
 import test_tabs { css, open_tab }
-import ./reading { add_chain, drawn_teeth, listed_chain }
+import ./testing/moves { add_chain }
+import ./testing/reading { drawn_teeth, listed_chain }
 
 with test_tabs
 

@@ -1,6 +1,7 @@
 import test_tabs { css, open_tab }
 import ./puzzle { Garment }
-import ./reading { add_chain, listed_chain }
+import ./testing/moves { add_chain }
+import ./testing/reading { listed_chain }
 
 with test_tabs
 

@@ -1,8 +1,9 @@
 // Works the workshop's controls at random, beside a design that's kept as plain text.
 import random
 import test_tabs { BrowserTab, css, open_tab, wait }
-import ./devices { open_window, tap_spot }
 import ./model { shape_name }
+import ./testing/devices { open_window }
+import ./testing/moves { tap_spot }
 
 with test_tabs
 

@@ -1,4 +1,4 @@
-import ./helpers { chain_of, halves_of, set_of, write_halves }
+import ./testing/chains { chain_of, halves_of, set_of, write_halves }
 
 const purse = "srd-s.r-rdr"
 const turned_b = chain_of(purse, "b")[0]

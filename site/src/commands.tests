@@ -1,5 +1,6 @@
 import test_tabs { css, open_tab }
-import ./reading { add_halves, listed_chain, listed_halves }
+import ./testing/moves { add_halves }
+import ./testing/reading { listed_chain, listed_halves }
 
 with test_tabs
 

@@ -1,8 +1,7 @@
 // The offer to cut out a loop, as the player sees it.
 import test_tabs { BrowserTab, css, open_tab }
-import ./reading {
-  add_chain, add_halves, chosen_end, listed_chain, listed_halves, marked_letters, row_of_teeth,
-}
+import ./testing/moves { add_chain, add_halves }
+import ./testing/reading { chosen_end, listed_chain, listed_halves, marked_letters, row_of_teeth }
 
 with test_tabs
 

@@ -1,5 +1,6 @@
 import test_tabs { BrowserTab, css, open_tab }
-import ./reading { add_chain, add_halves, chosen_end, listed_halves, row_of_teeth }
+import ./testing/moves { add_chain, add_halves }
+import ./testing/reading { chosen_end, listed_halves, row_of_teeth }
 
 with test_tabs
 

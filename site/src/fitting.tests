@@ -1,7 +1,8 @@
 // Everything fits, and nothing is covered, from a small phone upward.
 import test_tabs { BoundingBox, BrowserTab, css, role, wait }
-import ./devices { open_window, scroll_to_end, tap_spot, windows }
-import ./reading { add_chain, add_halves, listed_chain }
+import ./testing/devices { open_window, windows }
+import ./testing/moves { add_chain, add_halves, scroll_to_end, tap_spot }
+import ./testing/reading { listed_chain }
 
 with test_tabs
 

@@ -1,6 +1,7 @@
 // What each kind of step does to the picked letter, the hint and the focus.
 import test_tabs { BrowserTab, css, open_tab }
-import ./reading { add_chain, add_halves, chosen_end, listed_chain, listed_halves }
+import ./testing/moves { add_chain, add_halves }
+import ./testing/reading { chosen_end, listed_chain, listed_halves }
 
 with test_tabs
 

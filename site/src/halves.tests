@@ -1,6 +1,6 @@
-import ./helpers { halves_of, write_halves }
 import ./notation
 import ./puzzle { Garment }
+import ./testing/chains { halves_of, write_halves }
 
 const hoodie = Garment.hoodie.set
 

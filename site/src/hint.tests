@@ -1,5 +1,5 @@
-import ./helpers { chain_of, halves_of, set_of }
 import ./puzzle { Garment }
+import ./testing/chains { chain_of, halves_of, set_of }
 import ./words
 import ./zipper { Zipper, closes }
 

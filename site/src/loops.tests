@@ -1,6 +1,6 @@
-import ./helpers { chain_of }
 import ./model { Tapes, letters_of }
 import ./puzzle { Garment }
+import ./testing/chains { chain_of }
 
 fn found(set: Str, chain: Str) -> (Int, Int)? {
   find(chain_of(set, chain)).map(run => (run.from, run.to))

@@ -1,6 +1,6 @@
-import ./helpers { halves_of }
 import ./model { letters_of }
 import ./puzzle { Garment }
+import ./testing/chains { halves_of }
 
 fn found(set: Str, halves: Str) -> (Int, Int)? {
   find(halves_of(set, halves)).map(meeting => (meeting.first, meeting.last))

@@ -1,4 +1,4 @@
-import ./helpers { set_of }
+import ./testing/chains { set_of }
 
 test "a set reads back as it was written" (segments: List<Segment>) {
   var set = List<Segment>()

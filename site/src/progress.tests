@@ -1,4 +1,4 @@
-import ./helpers { halves_of, write_halves }
+import ./testing/chains { halves_of, write_halves }
 
 fn saved_best(garment: Garment, best: Str) -> Size? {
   var progress = Progress {}

@@ -1,4 +1,4 @@
-import ./helpers { chain_of, set_of }
+import ./testing/chains { chain_of, set_of }
 
 test "each supplied solution is as short as the search's" {
   garment = each(Garment.all)

@@ -1,6 +1,7 @@
 // What the page makes of the progress that's in the browser.
 import test_tabs { css, open_tab }
-import ./reading { add_chain, chosen_end, listed_chain, listed_halves }
+import ./testing/moves { add_chain }
+import ./testing/reading { chosen_end, listed_chain, listed_halves }
 
 with test_tabs
 

@@ -1,5 +1,5 @@
-import ./helpers { chain_of, set_of }
 import ./segment { both_ways }
+import ./testing/chains { chain_of, set_of }
 
 fn search_set(set: Str, budget: Size = 2000) -> Verdict {
   search(both_ways(set_of(set)), [], budget)

@@ -1,6 +1,6 @@
-import ./helpers { set_of }
 import ./notation
 import ./puzzle { Puzzle }
+import ./testing/chains { set_of }
 
 test "a stitch changes one tape, and never leaves it bare or too long" {
   var sketch = Sketch { left: [:square], right: [:round, :diamond, :round] }

@@ -2,7 +2,7 @@ import random
 import test_tabs { open_tab, wait }
 import ./model { Tapes }
 import ./puzzle { Garment }
-import ./reading { add_chain }
+import ./testing/moves { add_chain }
 
 // A tooth's note goes by its shape's first letter, and the fanfare's four by their order.
 fn note_name(frequency: F64, seconds: F64) -> Text {

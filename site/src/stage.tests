@@ -1,6 +1,7 @@
 import test_tabs { BrowserTab, css, open_blank_tab, open_tab, wait }
 import ./puzzle { Garment }
-import ./reading { add_halves, drawn_teeth, slider_height }
+import ./testing/moves { add_halves }
+import ./testing/reading { drawn_teeth, slider_height }
 
 with test_tabs
 

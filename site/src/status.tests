@@ -1,6 +1,7 @@
 import test_tabs { BrowserTab, css, open_blank_tab, open_tab, wait }
-import ./reading { add_chain, add_halves, hidden_teeth, listed_chain, row_of_teeth }
 import ./model { shape_name }
+import ./testing/moves { add_chain, add_halves }
+import ./testing/reading { hidden_teeth, listed_chain, row_of_teeth }
 
 with test_tabs
 

@@ -1,7 +1,6 @@
 import test_tabs { css, open_tab, wait }
-import ./reading {
-  add_chain, add_halves, chosen_end, drawn_teeth, listed_chain, listed_halves, slider_height,
-}
+import ./testing/moves { add_chain, add_halves }
+import ./testing/reading { chosen_end, drawn_teeth, listed_chain, listed_halves, slider_height }
 
 with test_tabs
 

@@ -1,6 +1,7 @@
 import test_tabs { BoundingBox, BrowserTab, css, open_tab }
 import ./puzzle { Garment }
-import ./reading { add_chain, add_halves, listed_halves, row_of_teeth }
+import ./testing/moves { add_chain, add_halves }
+import ./testing/reading { listed_halves, row_of_teeth }
 
 with test_tabs
 

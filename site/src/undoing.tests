@@ -1,10 +1,11 @@
 // Undo and Redo stay under the player's hand, whatever they bring back.
 import random
 import test_tabs { BrowserTab, css, open_tab, role }
-import ./devices { open_window, scroll_to_end, tap_spot }
 import ./model { letters_of }
 import ./puzzle { Garment }
-import ./reading { add_chain, key_for, listed_chain, listed_halves }
+import ./testing/devices { open_window }
+import ./testing/moves { add_chain, key_for, scroll_to_end, tap_spot }
+import ./testing/reading { listed_chain, listed_halves }
 
 with test_tabs
 

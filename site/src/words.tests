@@ -1,4 +1,4 @@
-import ./helpers { chain_of }
+import ./testing/chains { chain_of }
 
 const four = chain_of("d-drd.ds-sdr", "AbBa")
 

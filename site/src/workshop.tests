@@ -1,7 +1,8 @@
 import json
 import test_tabs { BrowserTab, css, open_tab, wait }
-import ./devices { open_window, tap_spot }
-import ./reading { add_chain, drawn_teeth, listed_chain }
+import ./testing/devices { open_window }
+import ./testing/moves { add_chain, tap_spot }
+import ./testing/reading { drawn_teeth, listed_chain }
 
 with test_tabs
 

@@ -1,4 +1,4 @@
-import ./helpers { chain_of }
+import ./testing/chains { chain_of }
 
 const purse = "srd-s.r-rdr"
 

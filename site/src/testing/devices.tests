@@ -1,5 +1,5 @@
-// Opens the page as a phone or a window of some size would, and works it as a hand does.
-import test_tabs { BoundingBox, BrowserTab, css, open_blank_tab }
+// Opens the page as a phone or a window of some size would.
+import test_tabs { BrowserTab, open_blank_tab }
 
 pub fn open_window(address: Str, width: Int, height: Int, has_touch: Bool) -> BrowserTab {
   tab = open_blank_tab()
@@ -8,14 +8,6 @@ pub fn open_window(address: Str, width: Int, height: Int, has_touch: Bool) -> Br
   tab.visit(address)
   tab.click("Turn the sound off")
   tab
-}
-
-pub fn scroll_to_end(tab: BrowserTab) { tab.scroll_by(css(".controls"), 0.0, 10000.0) }
-
-// Taps whatever is now in the middle of `spot`. Unlike `tap`, it never scrolls to find its target.
-pub fn tap_spot(tab: BrowserTab, spot: BoundingBox) {
-  tab.finger_down(css(".frame"), spot.x + spot.width / 2.0, spot.y + spot.height / 2.0)
-  tab.finger_up()
 }
 
 // Phones both ways up, windows on either side of each change of layout, and some extreme shapes.

@@ -1,6 +1,7 @@
-import ./halves { Halves }
-import ./notation
-import ./segment { Segment }
+// Sets, chains and halves from their written forms, for the tests of the rules.
+import ../halves { Halves }
+import ../notation
+import ../segment { Segment }
 
 pub fn set_of(text: Str) -> List<Segment> {
   notation.read_set(text) else panic("{text} isn't a set")

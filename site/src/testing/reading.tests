@@ -1,4 +1,4 @@
-// Reads the page's drawings back from where their shapes are on the screen.
+// Reads back what the page draws and lists. Nothing here changes it.
 import test_tabs { BrowserTab, css }
 
 const shapes = [("r", "circle"), ("d", "path:not(.glint)"), ("s", "rect")]
@@ -93,28 +93,4 @@ pub fn marked_letters(tab: BrowserTab) -> List<Int> {
 // "Bottom" or "Top".
 pub fn chosen_end(tab: BrowserTab) -> Text {
   tab.texts(css(".switch [aria-pressed=true]")).join(" and ")
-}
-
-// What the page calls a letter of a chain, such as "A turned" for "a".
-pub fn piece_name(code: Str) -> Text {
-  letter = code.upper_ascii()
-  if letter == code { letter } else { "{letter} turned" }
-}
-
-// The key that adds it, such as "shift+a" for "a".
-pub fn key_for(code: Str) -> Text {
-  if code.lower_ascii() == code { "shift+{code}" } else { code.lower_ascii() }
-}
-
-// Clicks the tray's buttons for a chain such as "ABa".
-pub fn add_chain(tab: BrowserTab, chain: Str) {
-  for code in chain.chars { tab.click("Add {piece_name("{code}")}") }
-}
-
-// Builds halves such as "BABa bab", the bottom first, and stays at the top.
-pub fn add_halves(tab: BrowserTab, halves: Str) {
-  (bottom, top) = halves.cut(' ')
-  add_chain(tab, bottom)
-  tab.click("Top")
-  add_chain(tab, (top else "").bytes.reversed().utf8_lossy())
 }
