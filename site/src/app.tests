@@ -1,7 +1,9 @@
 import test_tabs { css, open_tab }
 import ./puzzle { Garment }
+import ./testing/devices { open_muted }
 import ./testing/moves { add_chain }
 import ./testing/reading { listed_chain }
+import ./testing/saves { store_attempt }
 
 with test_tabs
 
@@ -24,9 +26,8 @@ test "a mismatch jams the slider" {
 test "every supplied puzzle can be played to the end" {
   set_time_limit(120s)
   garment = each(Garment.all)
-  tab = open_tab("/?puzzle={garment.name}")
+  tab = open_muted("/?puzzle={garment.name}")
   expect tab.texts(css("h1")) == ["No. {Int(garment) + 1} {garment.title}"]
-  tab.click("Turn the sound off")
   add_chain(tab, garment.solution)
   expect tab.is_visible("Zipped!") and tab.is_visible("★ Shortest known")
   expect tab.texts(css(".patch strong")) == ["{garment.solution.size}"]
@@ -82,8 +83,7 @@ test "the list of puzzles shows what has been closed, in any tab" {
 }
 
 test "two tabs on one puzzle share its chain, and keep the better best" {
-  first = open_tab("/?puzzle=jeans")
-  first.click("Turn the sound off")
+  first = open_muted("/?puzzle=jeans")
   second = open_tab("/?puzzle=jeans")
   add_chain(second, "AbAaAaB")
   first.click("Start over")
@@ -97,8 +97,7 @@ test "two tabs on one puzzle share its chain, and keep the better best" {
 }
 
 test "a tab that was left open doesn't wipe out the chain that's been built in another" {
-  forgotten = open_tab("/?puzzle=tent")
-  forgotten.click("Turn the sound off")
+  forgotten = open_muted("/?puzzle=tent")
   busy = open_tab("/?puzzle=tent")
   add_chain(busy, "BcACcBCc")
   busy.close()
@@ -109,8 +108,7 @@ test "a tab that was left open doesn't wipe out the chain that's been built in a
 }
 
 test "a hint goes when another tab changes the chain, but not when it plays another puzzle" {
-  tab = open_tab("/?puzzle=jeans")
-  tab.click("Turn the sound off")
+  tab = open_muted("/?puzzle=jeans")
   tab.click("Hint")
   add_chain(open_tab("/?puzzle=boot"), "C")
   expect tab.is_visible("Add it") and tab.is_disabled("Undo")
@@ -119,8 +117,7 @@ test "a hint goes when another tab changes the chain, but not when it plays anot
 }
 
 test "a chain that can't be saved stays on the page" {
-  tab = open_tab("/?puzzle=jeans")
-  tab.click("Turn the sound off")
+  tab = open_muted("/?puzzle=jeans")
   add_chain(tab, "A")
   tab.set_storage_full(true)
   add_chain(tab, "bB")
@@ -135,15 +132,14 @@ test "a chain that can't be saved stays on the page" {
 
 test "saved text that doesn't close a puzzle earns nothing" {
   tab = open_tab("/")
-  tab.store(:local, "zipper.progress", `{"attempts":{"srd-s.r-rdr":{"draft":"AZ","best":"BA"}}}`)
+  store_attempt(tab, Garment.purse.set, bottom: "AZ", best: "BA")
   tab.reload()
   expect tab.is_visible("Shortest known: 2") and listed_chain(tab) == ""
 }
 
 test "a long saved best that doesn't close is no win, and gives way to a longer one that does" {
-  tab = open_tab("/?puzzle=jeans")
-  tab.click("Turn the sound off")
-  tab.store(:local, "zipper.progress", `{"attempts":{"d-drd.ds-sdr":{"best":"AbBaA"}}}`)
+  tab = open_muted("/?puzzle=jeans")
+  store_attempt(tab, Garment.jeans.set, best: "AbBaA")
   tab.reload()
   expect tab.texts(css(".record")) == ["Shortest known: 4"]
   add_chain(tab, "AbAaAaBa")

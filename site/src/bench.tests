@@ -2,7 +2,7 @@
 import random
 import test_tabs { BrowserTab, css, open_tab, wait }
 import ./model { shape_name }
-import ./testing/devices { open_window }
+import ./testing/devices { open_muted_window }
 import ./testing/moves { tap_spot }
 
 with test_tabs
@@ -98,7 +98,7 @@ test "a double press that removes or adds a segment changes nothing else, in any
   (width, height, has_touch) = each((1280, 800, false), (320, 568, true))
   count = each(2..=5)
   segments: List<Text> = ["r-rd", "d-dsrs", "s-sr", "rd-d", "dsr-s"][..count].map(it => "{it}")
-  tab = open_window("/?workshop={segments.join(".")}", width, height, has_touch)
+  tab = open_muted_window("/?workshop={segments.join(".")}", width, height, has_touch)
   for at in 0..min(count + 1, 5) {
     var expected = copy segments
     if at < count { _ = expected.remove(at) } else { expected.push("s-rd") }

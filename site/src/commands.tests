@@ -1,4 +1,5 @@
 import test_tabs { css, open_tab }
+import ./testing/devices { open_muted }
 import ./testing/moves { add_halves }
 import ./testing/reading { listed_chain, listed_halves }
 
@@ -41,8 +42,7 @@ test "keys go to the new puzzle after a move to it" {
 }
 
 test "each of a full set's letters adds its own segment, and with Shift adds it turned" {
-  tab = open_tab("/?set=r-dd.d-ss.s-rr.rr-ddd.dd-sss")
-  tab.click("Turn the sound off")
+  tab = open_muted("/?set=r-dd.d-ss.s-rr.rr-ddd.dd-sss")
   for letter in ["a", "b", "c", "d", "e"] {
     tab.press(letter)
     tab.press("shift+{letter}")

@@ -1,6 +1,8 @@
 import test_tabs { BrowserTab, css, open_tab }
+import ./puzzle { Garment }
 import ./testing/moves { add_chain, add_halves }
 import ./testing/reading { chosen_end, listed_halves, row_of_teeth }
+import ./testing/saves { store_attempt }
 
 with test_tabs
 
@@ -122,16 +124,16 @@ test "a tab at the top goes to the bottom when another closes the zipper" {
 
 test "a save from before there were halves opens as the bottom, with its best" {
   tab = open_tab("/?puzzle=purse")
-  tab.store(:local, "zipper.progress", `{"attempts":{"srd-s.r-rdr":{"draft":"A","best":"AB"}}}`)
+  store_attempt(tab, Garment.purse.set, bottom: "A", best: "AB")
   tab.reload()
   expect_at(tab, "Bottom", "A ")
   expect tab.is_visible("Shortest known: 2 · Your best: 2")
 }
 
 test "saved halves that should have become one are opened as one" {
-  attempt = each(`"draft":"A","top":"B"`, `"draft":"AB","top":"b"`, `"draft":"b","top":"AB"`)
+  (bottom, top) = each(("A", "B"), ("AB", "b"), ("b", "AB"))
   tab = open_tab("/?puzzle=purse")
-  tab.store(:local, "zipper.progress", `{"attempts":{"srd-s.r-rdr":{?}}}`.replace("?", attempt))
+  store_attempt(tab, Garment.purse.set, bottom: bottom, top: top)
   tab.reload()
   expect_at(tab, "Bottom", "AB ")
   expect tab.is_visible("Zipped!") and tab.is_disabled("Undo")

@@ -1,6 +1,6 @@
 // Everything fits, and nothing is covered, from a small phone upward.
 import test_tabs { BoundingBox, BrowserTab, css, role, wait }
-import ./testing/devices { open_window, windows }
+import ./testing/devices { open_muted_window, windows }
 import ./testing/moves { add_chain, add_halves, scroll_to_end, tap_spot }
 import ./testing/reading { listed_chain }
 
@@ -17,7 +17,7 @@ fn is_within(box: BoundingBox, frame: BoundingBox) -> Bool {
 
 test "a small phone shows the whole of Cut and of each tool, held either way" {
   (width, height) = each((320, 568), (568, 320))
-  tab = open_window("/?puzzle=hoodie", width, height, has_touch: true)
+  tab = open_muted_window("/?puzzle=hoodie", width, height, has_touch: true)
   add_chain(tab, "babAB")
   scroll_to_end(tab)
   controls = tab.bounding_box(css(".controls"))
@@ -43,7 +43,7 @@ fn open_sight(sight: Sight, has_touch: Bool) -> BrowserTab {
     else => "/?set={largest_set}"
   }
 
-  tab = open_window(address, 320, 568, has_touch)
+  tab = open_muted_window(address, 320, 568, has_touch)
   match sight {
     :long_chain => add_chain(tab, "{"A".repeat(20)}a")
     :both_ends => {
@@ -85,7 +85,7 @@ fn expect_apart(tab: BrowserTab, target: Str, other: Str) {
 }
 
 test "on a phone, the panel leaves the status line whole, and Turn and Remove in view" {
-  tab = open_window("/?puzzle=hoodie", 360, 640, has_touch: true)
+  tab = open_muted_window("/?puzzle=hoodie", 360, 640, has_touch: true)
   tab.tap("Add B")
   tray = tab.bounding_box(css(".tray"))
   tab.tap("Top")
@@ -98,7 +98,7 @@ test "on a phone, the panel leaves the status line whole, and Turn and Remove in
 }
 
 test "on a phone, a jam at the top and a long hint leave Turn and Remove in view" {
-  tab = open_window("/?puzzle=jeans", 360, 640, has_touch: true)
+  tab = open_muted_window("/?puzzle=jeans", 360, 640, has_touch: true)
   for name in ["Add B turned", "Top", "Add B", "Hint"] { tab.tap(name) }
   expect tab.is_visible("Jammed at tooth 1 from the top")
   expect tab.is_visible("This chain can never close. There's a way on if you take back 1.")
@@ -109,7 +109,7 @@ test "on a phone, a jam at the top and a long hint leave Turn and Remove in view
 
 test "in a small, wide window, the panel and Join's offer leave the slider and the heading in view" {
   (width, height) = each((600, 520), (683, 625))
-  tab = open_window("/?set=r-rr", width, height, has_touch: false)
+  tab = open_muted_window("/?set=r-rr", width, height, has_touch: false)
   add_halves(tab, "AAaAA a")
   wait(2s)
   expect tab.is_visible("Your first 1 meets your last 1")
@@ -137,7 +137,7 @@ test "in any window, the panel and Join's offer cover no slider, heading or stat
     ("/?set=r-rr", "AAaAA a", "Top"),
     ("/?set=r-rr.r-rrr", "AAa b", "Bottom"),
   )
-  tab = open_window(address, 320, 568, has_touch: each(true, false))
+  tab = open_muted_window(address, 320, 568, has_touch: each(true, false))
   tab.set_reduced_motion(true)
   if halves != "" { add_halves(tab, halves) }
   tab.click(end)

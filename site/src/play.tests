@@ -2,6 +2,7 @@
 import random
 import test_tabs { BrowserTab, css, open_tab, wait }
 import ./model { Game, Tapes, letters_of, shape_name }
+import ./testing/devices { open_muted }
 import ./testing/moves { add_chain, piece_name }
 import ./testing/reading {
   Mark, chosen_end, hidden_teeth, listed_halves, marked_letters, marks, place, row_of_teeth,
@@ -9,12 +10,6 @@ import ./testing/reading {
 }
 
 with test_tabs
-
-fn open_quietly(address: Str) -> BrowserTab {
-  tab = open_tab(address)
-  tab.click("Turn the sound off")
-  tab
-}
 
 fn expect_status(tab: BrowserTab, tapes: Tapes, is_at_top: Bool = false) {
   row = tapes.joined()
@@ -97,7 +92,7 @@ fn expect_picture(tab: BrowserTab, tapes: Tapes) {
 test "each step of each supplied solution is told and drawn truly" {
   set_time_limit(480s)
   garment = each(Garment.all)
-  tab = open_quietly("/?puzzle={garment.name}")
+  tab = open_muted("/?puzzle={garment.name}")
   tab.set_frame_rate(20)
   for count in 1..=garment.solution.size {
     add_chain(tab, garment.solution[count - 1..count])
@@ -111,7 +106,7 @@ test "each step of each supplied solution is told and drawn truly" {
 test "a tail that's too long for the view is outlined from the slider up, and told in full" {
   set_time_limit(120s)
   set = each("r-rrrr.rrrr-ds", "rrrr-r.ds-rrrr")
-  tab = open_quietly("/?set={set}")
+  tab = open_muted("/?set={set}")
   tab.set_frame_rate(20)
   add_chain(tab, "AAAAAAAAAB")
   tapes = Tapes(set, "AAAAAAAAAB")
@@ -284,7 +279,7 @@ test "random edits to each puzzle leave the page agreeing with the model" {
   set = sets[seed]
   var rng = random.new(seed)
   garment = Garment.all.first_where(it => it.set == set)
-  tab = open_quietly(garment.map(it => "/?puzzle={it.name}") else "/?set={set}")
+  tab = open_muted(garment.map(it => "/?puzzle={it.name}") else "/?set={set}")
   tab.set_frame_rate(20)
   tab.click("Dim what would jam")
   var game = Game { set }
@@ -306,7 +301,7 @@ test "random edits at both ends leave the page agreeing with the model" {
   seed = each(0..8)
   set = sets_for_both_ends[seed % sets_for_both_ends.size]
   var rng = random.new(seed)
-  tab = open_quietly("/?set={set}")
+  tab = open_muted("/?set={set}")
   tab.set_frame_rate(20)
   tab.click("Dim what would jam")
   var game = Game { set }
@@ -324,7 +319,7 @@ test "random edits and cuts at both ends leave the page agreeing with the model"
   seed = each(0..6)
   set = sets_with_loops[seed % sets_with_loops.size]
   var rng = random.new(seed)
-  tab = open_quietly("/?set={set}")
+  tab = open_muted("/?set={set}")
   tab.set_frame_rate(20)
   tab.click("Dim what would jam")
   var game = Game { set }
@@ -346,7 +341,7 @@ test "two tabs that take random turns on a puzzle always show, and keep, the sam
     else => ("/?set={sets_with_loops[0]}", sets_with_loops[0], circling_steps)
   }
 
-  tabs = [open_quietly(address), open_tab(address)]
+  tabs = [open_muted(address), open_tab(address)]
   var games = [Game { set }; 2]
   for _ in 0..40 {
     player = rng.below(2)

@@ -2,15 +2,15 @@
 import test_tabs { css, open_tab }
 import ./testing/moves { add_chain }
 import ./testing/reading { chosen_end, listed_chain, listed_halves }
+import ./testing/saves { store_progress }
 
 with test_tabs
 
 // The text is spelled out whole, since it's what players have in their browsers.
 test "saved halves open at the bottom, with their best, wherever the last step was made" {
   tab = open_tab("/?puzzle=hoodie")
-  tab.store(
-    :local,
-    "zipper.progress",
+  store_progress(
+    tab,
     `{"attempts":{"dd-s.rsr-r.srs-dd":{"draft":"BABa","best":"BABaBcbab","top":"bab","made_at":"top"}}}`,
   )
   tab.reload()

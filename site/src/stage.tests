@@ -2,6 +2,7 @@ import test_tabs { BrowserTab, css, open_blank_tab, open_tab, wait }
 import ./puzzle { Garment }
 import ./testing/moves { add_halves }
 import ./testing/reading { drawn_teeth, slider_height }
+import ./testing/saves { store_attempt }
 
 with test_tabs
 
@@ -78,11 +79,7 @@ test "the slider jumps for someone who has asked for less motion" {
 test "a long zipper that has closed is shown from end to end" {
   set_time_limit(120s)
   tab = open_tab("/?puzzle=circus")
-  tab.store(
-    :local,
-    "zipper.progress",
-    `{"attempts":{"d-rds.rds-s.dds-rr":{"draft":"?"}}}`.replace("?", Garment.circus.solution),
-  )
+  store_attempt(tab, Garment.circus.set, bottom: Garment.circus.solution)
   tab.reload()
   wait(4s)
   left = drawn_teeth(tab, ".sewn.left")

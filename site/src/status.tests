@@ -1,5 +1,6 @@
 import test_tabs { BrowserTab, css, open_blank_tab, open_tab, wait }
 import ./model { shape_name }
+import ./testing/devices { open_muted }
 import ./testing/moves { add_chain, add_halves }
 import ./testing/reading { hidden_teeth, listed_chain, row_of_teeth }
 
@@ -17,8 +18,7 @@ test "a short tail is counted and shown whole" {
 }
 
 test "Parka's long tail is counted, and the status line owns up to the teeth that don't fit" {
-  tab = open_tab("/?puzzle=parka")
-  tab.click("Turn the sound off")
+  tab = open_muted("/?puzzle=parka")
   add_chain(tab, "baabCCbaababaa")
   for (width, height) in [(1280, 800), (360, 640), (1280, 800)] {
     tab.resize(width, height)
@@ -136,14 +136,15 @@ fn expect_row(tab: BrowserTab, length: Int, smallest: F64) {
 }
 
 // The page's type is 15% larger in the last of these.
-const windows = [(320, 568), (360, 640), (568, 320), (800, 1100), (1280, 800), (1920, 1080)]
+const windows_for_tails = [
+  (320, 568), (360, 640), (568, 320), (800, 1100), (1280, 800), (1920, 1080),
+]
 
 test "a tail that grows a tooth at a time is all shown or counted, and moves no button" {
   set_time_limit(120s)
-  (width, height) = each(windows)
-  tab = open_tab("/?set=r-rr")
+  (width, height) = each(windows_for_tails)
+  tab = open_muted("/?set=r-rr")
   tab.resize(width, height)
-  tab.click("Turn the sound off")
   tab.press("a")
   tray = tab.bounding_box(css(".tray"))
   for length in 1..=56 {
@@ -155,8 +156,7 @@ test "a tail that grows a tooth at a time is all shown or counted, and moves no 
 
 test "a tail is all shown or counted, at any width that the window is dragged to" {
   set_time_limit(120s)
-  tab = open_tab("/?set=r-rr")
-  tab.click("Turn the sound off")
+  tab = open_muted("/?set=r-rr")
   for _ in 0..31 { tab.press("a") }
   for width in 280..900 by 11 {
     tab.resize(width, 1000)

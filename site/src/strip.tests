@@ -1,4 +1,5 @@
 import test_tabs { css, open_tab, wait }
+import ./testing/devices { open_muted }
 import ./testing/moves { add_chain, add_halves }
 import ./testing/reading { chosen_end, drawn_teeth, listed_chain, listed_halves, slider_height }
 
@@ -52,8 +53,7 @@ test "a letter that's dragged forward lands after the ones that it passes" {
 
 test "the keys can move a letter from any place in the chain to any other" {
   set_time_limit(120s)
-  tab = open_tab("/")
-  tab.click("Turn the sound off")
+  tab = open_muted("/")
   add_chain(tab, "BAab")
   for from in 0..4 {
     for to in 0..4 {

@@ -1,5 +1,6 @@
 import test_tabs { BoundingBox, BrowserTab, css, open_tab }
 import ./puzzle { Garment }
+import ./testing/devices { open_muted }
 import ./testing/moves { add_chain, add_halves }
 import ./testing/reading { listed_halves, row_of_teeth }
 
@@ -62,9 +63,8 @@ test "with up to three segments, a small phone shows Turn and Remove through a w
     .filter(garment => garment.puzzle().segments.size <= 3)
     .map(garment => ("/?puzzle={garment.name}", "{garment.solution}"))
   (address, solution) = each(supplied + [("/?set=r-rrrr", "Aa")])
-  tab = open_tab(address)
+  tab = open_muted(address)
   tab.resize(360, 640)
-  tab.click("Turn the sound off")
   expect_tools_in_view(tab)
   add_chain(tab, solution[..1])
   tab.click("Hint")
@@ -141,8 +141,7 @@ test "in any window, the offer of a loop moves and covers nothing" {
     ("/?set=r-rr.d-dd.s-ss.rd-d.ds-s", "{"A".repeat(120)}a"),
     ("/?puzzle=hoodie", "BABaBcbaBAbab"),
   )
-  tab = open_tab(address)
-  tab.click("Turn the sound off")
+  tab = open_muted(address)
   if halves.has(' ') { add_halves(tab, halves) } else { add_chain(tab, halves) }
   tab.click("Bottom")
   for (width, height) in [

@@ -3,7 +3,7 @@ import random
 import test_tabs { BrowserTab, css, open_tab, role }
 import ./model { letters_of }
 import ./puzzle { Garment }
-import ./testing/devices { open_window }
+import ./testing/devices { open_muted_window }
 import ./testing/moves { add_chain, key_for, scroll_to_end, tap_spot }
 import ./testing/reading { listed_chain, listed_halves }
 
@@ -33,7 +33,7 @@ test "Enter on Undo or Redo goes through a win, and keeps the focus and the puzz
 }
 
 test "on a phone, Undo is still under the finger when it has brought back a win" {
-  tab = open_window("/?puzzle=backpack", 360, 640, has_touch: true)
+  tab = open_muted_window("/?puzzle=backpack", 360, 640, has_touch: true)
   add_chain(tab, "cABaDcddCaC")
   scroll_to_end(tab)
   tab.tap("Remove")
@@ -106,7 +106,7 @@ test "in any window, Undo and Redo go through every step of a game, and never mo
   var rng = random.new(width + height)
 
   // The phone is turned after the game, so each step comes back in a window where it hasn't been.
-  tab = open_window("/?puzzle={garment.name}", height, width, has_touch)
+  tab = open_muted_window("/?puzzle={garment.name}", height, width, has_touch)
   tab.set_frame_rate(10)
   shown = play_at_random(tab, garment, edit rng)
   tab.resize(width, height)

@@ -1,8 +1,9 @@
 import json
 import test_tabs { BrowserTab, css, open_tab, wait }
-import ./testing/devices { open_window }
+import ./testing/devices { open_muted, open_muted_window }
 import ./testing/moves { add_chain, tap_spot }
 import ./testing/reading { drawn_teeth, listed_chain }
+import ./testing/saves { store_attempt }
 
 with test_tabs
 
@@ -48,8 +49,7 @@ test "the workshop and the game both give a set the whole search" {
 // The search would have to try 23,125 tails to find this chain.
 test "an undecided set that the player closes is headed by their best" {
   set_time_limit(120s)
-  tab = open_tab("/?set=s-rsrd.d-rr.r-drsr.r-drs")
-  tab.click("Turn the sound off")
+  tab = open_muted("/?set=s-rsrd.d-rr.r-drsr.r-drs")
   expect tab.texts(css(".record")) == ["Undecided"]
   add_chain(tab, "cacbCAcBaAbCacBCAC")
   expect tab.is_visible("Zipped!") and tab.is_visible("★ Shortest known")
@@ -60,13 +60,8 @@ test "an undecided set that the player closes is headed by their best" {
 }
 
 fn open_with_a_best(address: Str) -> BrowserTab {
-  tab = open_tab(address)
-  tab.click("Turn the sound off")
-  tab.store(
-    :local,
-    "zipper.progress",
-    `{"attempts":{"s-rsrd.d-rr.r-drsr.r-drs":{"best":"cacbCAcBaAbCacBCAC"}}}`,
-  )
+  tab = open_muted(address)
+  store_attempt(tab, "s-rsrd.d-rr.r-drsr.r-drs", best: "cacbCAcBaAbCacBCAC")
   tab
 }
 
@@ -114,7 +109,7 @@ test "a set has from one to five segments, and a tape from one to four teeth" {
 
 test "a double click or a double tap on a segment's × removes one, which one Undo brings back" {
   has_touch = each(true, false)
-  tab = open_window("/?workshop=d-drd.rd-sdd.ss-r", 1280, 800, has_touch)
+  tab = open_muted_window("/?workshop=d-drd.rd-sdd.ss-r", 1280, 800, has_touch)
   if has_touch {
     spot = tab.bounding_box("Remove A")
     for _ in 0..2 { tap_spot(tab, spot) }

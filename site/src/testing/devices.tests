@@ -1,11 +1,17 @@
-// Opens the page as a phone or a window of some size would.
-import test_tabs { BrowserTab, open_blank_tab }
+// Opens the page with its sound off, in a plain tab or as a phone or a window of some size would.
+import test_tabs { BrowserTab, open_blank_tab, open_tab }
 
-pub fn open_window(address: Str, width: Int, height: Int, has_touch: Bool) -> BrowserTab {
+pub fn open_muted(address: Str) -> BrowserTab { muted(open_tab(address)) }
+
+pub fn open_muted_window(address: Str, width: Int, height: Int, has_touch: Bool) -> BrowserTab {
   tab = open_blank_tab()
   if has_touch { tab.add_touch_screen() }
   tab.resize(width, height)
   tab.visit(address)
+  muted(tab)
+}
+
+fn muted(take tab: BrowserTab) -> BrowserTab {
   tab.click("Turn the sound off")
   tab
 }
