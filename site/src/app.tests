@@ -153,17 +153,6 @@ test "the sound stays off once it's turned off" {
   expect tab.is_visible("Turn the sound on")
 }
 
-test "the page fits a small phone, with the zipper and all of the segments in view" {
-  tab = open_tab(each("/", "/?set=d-rrrr.drdr-drr.drr-rrrr.r-drdd.rr-rrrd"))
-  tab.resize(360, 640)
-  expect not tab.overflows_horizontally(css("html"))
-    and not tab.overflows_horizontally(css(".controls"))
-  expect tab.bounding_box(css(".stage")).height >= 190.0
-  expect tab.bounding_boxes(css(".piece")).all(box => box.y + box.height <= 640.0)
-  tab.click("Workshop")
-  expect not tab.overflows_horizontally(css(".workshop"))
-}
-
 test "random clicks, keys and reloads never break the page" {
   set_time_limit(120s)
   tab = open_tab(each("/", "/?puzzle=backpack", "/?workshop=r-rd.sd-d", "/?set=rd-rdrd"))

@@ -1,5 +1,6 @@
-import test_tabs { BrowserTab, css, open_blank_tab, open_tab, wait }
+import test_tabs { BoundingBox, BrowserTab, css, open_blank_tab, open_tab, wait }
 import ./model { shape_name }
+import ./testing/boxes { expect_in_view, window_box }
 import ./testing/devices { open_muted }
 import ./testing/moves { add_chain, add_halves }
 import ./testing/reading { hidden_teeth, listed_chain, row_of_teeth }
@@ -48,11 +49,9 @@ test "the whole tail is opened, read and put away by the keyboard alone" {
   expect tab.count(css("dialog")) == 0 and listed_chain(tab) == "baabCCbaababaa"
 }
 
-// The last tooth has to be in the dialog's box, and that in the window.
-fn expect_end_in_view(tab: BrowserTab, window_height: F64) {
-  sheet = tab.bounding_box(css("dialog"))
-  last = tab.bounding_box(css("dialog .teeth > :last-child"))
-  expect sheet.y <= last.y and last.y + last.height <= sheet.y + sheet.height <= window_height
+fn expect_last_tooth_shows(tab: BrowserTab, window: BoundingBox) {
+  expect_in_view(tab, [css("dialog")], window)
+  expect_in_view(tab, [css("dialog .teeth > :last-child")], tab.bounding_box(css("dialog")))
   expect not tab.overflows_horizontally(css("dialog"))
 }
 
@@ -75,7 +74,7 @@ test "a finger opens a tail of 120 on a phone, and the control goes once the tai
     expect (teeth[at - 1].y, teeth[at - 1].x) < (teeth[at].y, teeth[at].x)
   }
 
-  expect_end_in_view(tab, 640.0)
+  expect_last_tooth_shows(tab, window_box(360, 640))
   tab.tap("Close")
 
   add_chain(tab, "a".repeat(39))
@@ -91,7 +90,7 @@ test "a whole tail that's taller than the window scrolls, by the wheel or by a k
   expect tab.bounding_box(css("dialog .teeth")).height > 320.0
   if each(true, false) { tab.scroll_by(css("dialog"), 0.0, 1000.0) } else { tab.press("end") }
   wait(1s)
-  expect_end_in_view(tab, 320.0)
+  expect_last_tooth_shows(tab, window_box(568, 320))
 }
 
 test "the whole tail follows another tab's chain, and stays away once there's been no tail" {

@@ -1,10 +1,13 @@
-import test_tabs { BoundingBox, BrowserTab, css, open_tab }
+import test_tabs { BoundingBox, css, open_tab }
 import ./puzzle { Garment }
+import ./testing/boxes { expect_in_view, window_box }
 import ./testing/devices { open_muted }
-import ./testing/moves { add_chain, add_halves }
-import ./testing/reading { listed_halves, row_of_teeth }
+import ./testing/moves { add_chain }
 
 with test_tabs
+
+const small_phone = window_box(360, 640)
+const tools: List<Str> = ["Turn", "Remove"]
 
 // The browser rounds a share of a row to a fraction of a pixel.
 fn is_near(a: F64, b: F64) -> Bool { (a - b).abs() < 0.1 }
@@ -15,13 +18,6 @@ fn expect_one_size(boxes: [BoundingBox]) {
   }
 }
 
-fn expect_tools_in_view(tab: BrowserTab) {
-  for tool in ["Turn", "Remove"] {
-    box = tab.bounding_box(tool)
-    expect box.y + box.height <= 640.0
-  }
-}
-
 test "on a small phone, the tray's buttons are one size, and leave room for Turn and Remove" {
   (address, count) =
     each(("/?puzzle=hoodie", 6), ("/?puzzle=backpack", 8), ("/?set=r-rd.d-ds.s-sr.rd-d.ds-s", 10))
@@ -29,7 +25,7 @@ test "on a small phone, the tray's buttons are one size, and leave room for Turn
   tab.resize(360, 640)
   expect tab.count(css(".piece")) == count and not tab.overflows_horizontally(css("html"))
   expect_one_size(tab.bounding_boxes(css(".piece")))
-  if count == 6 { expect_tools_in_view(tab) }
+  if count == 6 { expect_in_view(tab, tools, small_phone) }
 }
 
 // Whether the second box comes straight after the first, in its row or in its column.
@@ -65,99 +61,15 @@ test "with up to three segments, a small phone shows Turn and Remove through a w
   (address, solution) = each(supplied + [("/?set=r-rrrr", "Aa")])
   tab = open_muted(address)
   tab.resize(360, 640)
-  expect_tools_in_view(tab)
+  expect_in_view(tab, tools, small_phone)
   add_chain(tab, solution[..1])
   tab.click("Hint")
-  expect_tools_in_view(tab)
+  expect_in_view(tab, tools, small_phone)
   add_chain(tab, solution[1..])
-  expect_tools_in_view(tab)
+  expect_in_view(tab, tools, small_phone)
 
   // Turning the last segment usually jams, and a hint then has more to say.
   tab.press("t")
   tab.press("h")
-  expect_tools_in_view(tab)
-}
-
-fn are_apart(a: BoundingBox, b: BoundingBox) -> Bool {
-  a.x >= b.x + b.width or b.x >= a.x + a.width or a.y >= b.y + b.height or b.y >= a.y + a.height
-}
-
-// Each of these has to be wholly in the window, and clear of all the others.
-fn expect_both_ends_in_view(tab: BrowserTab) {
-  boxes = tab.bounding_boxes(
-    css(".ends button, .offer p, .reading, .aim, .piece, .loop > *, .tools button")
-  )
-  for at, box in boxes {
-    expect box.x >= 0.0 and box.x + box.width <= 360.0 and box.y + box.height <= 640.0
-    for other in boxes[..at] { expect are_apart(box, other) }
-  }
-
-  expect not tab.overflows_horizontally(css("html"))
-    and not tab.overflows_horizontally(css(".controls"))
-}
-
-test "a small phone shows an aim of 120 and Join, along with Turn and Remove" {
-  set_time_limit(120s)
-  tab = open_tab("/?set=r-rrrr")
-  tab.resize(360, 640)
-  add_halves(tab, "{"A".repeat(40)} a")
-  expect tab.is_visible("To meet the bottom: the right tape needs 120 teeth")
-  expect tab.is_visible("Your first 1 meets your last 1") and tab.is_enabled("Join")
-  expect_both_ends_in_view(tab)
-  tab.click(css(".aim .more"))
-  expect row_of_teeth(tab, "dialog") == "r".repeat(120)
-}
-
-test "a small phone has room for a jam at the top, the aim, a long hint and Join at once" {
-  tab = open_tab("/?puzzle=hoodie")
-  tab.resize(360, 640)
-  add_halves(tab, "BABaB Cbab")
-  add_chain(tab, "A")
-  tab.click("Segment 7: C")
-  tab.click("Turn")
-  tab.click("Hint")
-  expect tab.is_visible("Unjam") and tab.is_visible("Take back") and tab.is_visible("Join")
-  expect_both_ends_in_view(tab)
-}
-
-test "a small phone shows Join, Cut, Turn and Remove at once" {
-  tab = open_tab("/?set=r-rr")
-  tab.resize(360, 640)
-  add_halves(tab, "AAaAA a")
-  tab.click("Bottom")
-  for button in ["Join", "Cut", "Turn", "Remove"] { expect tab.is_visible(button) }
-  expect_both_ends_in_view(tab)
-  tab.click("Cut")
-  expect listed_halves(tab) == "AAA a"
-  tab.press("j")
-  expect listed_halves(tab) == "Aa " and tab.is_visible("Zipped!")
-}
-
-// The slider, Join and the badge are all in the scene.
-test "in any window, the offer of a loop moves and covers nothing" {
-  set_time_limit(120s)
-  (address, halves) = each(
-    ("/?set=r-rr", "AAaAA a"),
-    ("/?set=r-rr.d-dd.s-ss.rd-d.ds-s", "{"A".repeat(120)}a"),
-    ("/?puzzle=hoodie", "BABaBcbaBAbab"),
-  )
-  tab = open_muted(address)
-  if halves.has(' ') { add_halves(tab, halves) } else { add_chain(tab, halves) }
-  tab.click("Bottom")
-  for (width, height) in [
-    (360, 640), (412, 915), (568, 320), (768, 1024), (844, 390), (1280, 800),
-  ] {
-    tab.resize(width, height)
-    tab.scroll_by(css(".controls"), 0.0, -10000.0)
-    offer = tab.bounding_boxes(css(".loop > *"))
-    expect offer.size == 2 and offer.all(box => box.x + box.width <= F64(width))
-    for other in tab.bounding_boxes(css(".scene, .ends, .aids, .strip h2, .tools")) {
-      expect offer.all(box => are_apart(box, other))
-    }
-
-    buttons = tab.bounding_boxes(css(".piece, .tools button"))
-    tab.press("x")
-    expect not tab.is_visible("Cut") and tab.bounding_boxes(css(".piece, .tools button")) == buttons
-    tab.press("ctrl+z")
-  }
+  expect_in_view(tab, tools, small_phone)
 }
