@@ -269,6 +269,19 @@ fn expect_game(tab: BrowserTab, game: Game) {
   )
 }
 
+// Takes `count` random steps in a new game of the set, and compares the page with the model after
+// each.
+fn play_beside_model(tab: BrowserTab, set: Str, likely_steps: [Step], count: Int, seed: Int) {
+  var rng = random.new(seed)
+  tab.set_frame_rate(20)
+  tab.click("Dim what would jam")
+  var game = Game { set }
+  for _ in 0..count {
+    take_step(tab, edit game, likely_steps, edit rng)
+    expect_game(tab, game)
+  }
+}
+
 // Chains of the first set often close, and the second has as many segments as a set can.
 const homemade_sets: List<Text> = ["r-rd.d-dd", "d-rrrr.drdr-drr.sd-d.r-drdd.rr-rrrs"]
 
@@ -277,17 +290,9 @@ test "random edits to each puzzle leave the page agreeing with the model" {
   sets = Garment.all.map(garment => "{garment.set}") + homemade_sets
   seed = each(0..sets.size)
   set = sets[seed]
-  var rng = random.new(seed)
   garment = Garment.all.first_where(it => it.set == set)
   tab = open_muted(garment.map(it => "/?puzzle={it.name}") else "/?set={set}")
-  tab.set_frame_rate(20)
-  tab.click("Dim what would jam")
-  var game = Game { set }
-  for _ in 0..30 {
-    take_step(tab, edit game, bottom_steps, edit rng)
-    expect_game(tab, game)
-  }
-
+  play_beside_model(tab, set, bottom_steps, count: 30, seed: seed)
   expect tab.count(css(".aim, .gap")) == 0
 }
 
@@ -300,15 +305,7 @@ test "random edits at both ends leave the page agreeing with the model" {
   set_time_limit(120s)
   seed = each(0..8)
   set = sets_for_both_ends[seed % sets_for_both_ends.size]
-  var rng = random.new(seed)
-  tab = open_muted("/?set={set}")
-  tab.set_frame_rate(20)
-  tab.click("Dim what would jam")
-  var game = Game { set }
-  for _ in 0..45 {
-    take_step(tab, edit game, both_end_steps, edit rng)
-    expect_game(tab, game)
-  }
+  play_beside_model(open_muted("/?set={set}"), set, both_end_steps, count: 45, seed: seed)
 }
 
 // Chains of these sets often go round in a circle.
@@ -318,15 +315,7 @@ test "random edits and cuts at both ends leave the page agreeing with the model"
   set_time_limit(120s)
   seed = each(0..6)
   set = sets_with_loops[seed % sets_with_loops.size]
-  var rng = random.new(seed)
-  tab = open_muted("/?set={set}")
-  tab.set_frame_rate(20)
-  tab.click("Dim what would jam")
-  var game = Game { set }
-  for _ in 0..45 {
-    take_step(tab, edit game, circling_steps, edit rng)
-    expect_game(tab, game)
-  }
+  play_beside_model(open_muted("/?set={set}"), set, circling_steps, count: 45, seed: seed)
 }
 
 // Each tab has its own history, in which a change that the other makes is one more step.
