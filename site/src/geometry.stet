@@ -1,6 +1,7 @@
 // Where the parts of the zipper are drawn. A height is a number of rows above the first tooth, and
 // a distance is in the picture's units, outward from the edge where a tape's teeth meet the
 // other's.
+import ./halves { End }
 import ./segment { Segment, Side }
 
 pub const row_height = 38.0
@@ -11,8 +12,20 @@ pub fn outward(side: Side) -> F64 {
   if side == :left { -1.0 } else { 1.0 }
 }
 
-// The tapes are joined below the slider, and fall apart above it.
-pub data Opening { slider: F64 }
+// The tapes of the half at `end` are joined below the slider, and fall apart above it.
+pub data Opening { slider: F64, end: End }
+
+// Either half is drawn growing upward, and the top's picture is then given half a turn. So there a
+// tape is drawn opposite the side where it's to be seen.
+pub fn Opening.drawn_on(self, side: Side) -> Side {
+  if @end == :top { side.other() } else { side }
+}
+
+// A letter is to be seen upside down just if its piece is turned, after that half turn too.
+pub fn Opening.draws_upside_down(self, piece: Segment) -> Bool { piece.is_turned != (@end == :top) }
+
+// The tapes in the order that they're painted, which decides whose teeth overlap where they mesh.
+pub fn Opening.sides(self) -> List<Side> { Side.all.map(side => @drawn_on(side)) }
 
 // The tapes begin to part inside the slider, this many rows below its top.
 const throat = 0.9
@@ -23,14 +36,14 @@ fn Opening.half_gap(self, height: F64) -> F64 {
 }
 
 pub fn Opening.x_of(self, side: Side, height: F64, distance: F64) -> F64 {
-  outward(side) * (@half_gap(height) + distance)
+  outward(@drawn_on(side)) * (@half_gap(height) + distance)
 }
 
 // The two teeth of a row are level while they're apart, and mesh one above the other once joined.
 pub fn Opening.tooth_at(self, side: Side, row: Int) -> (F64, F64) {
   middle = F64(row) + 0.5
   meshed = max(1.0 - @half_gap(middle) / 18.0, 0.0)
-  height = middle + 0.25 * meshed * outward(side)
+  height = middle + 0.25 * meshed * outward(@drawn_on(side))
   (@x_of(side, height, 1.5), y_of(height))
 }
 

@@ -1,4 +1,12 @@
 // A chain that's being built from both ends, and when its halves become one.
+//
+// The top half is kept in finished order, and is worked on in one of two shapes:
+// - It's read downward by `zipper` and `in_order`. The left tape stays on the left, where the
+//   player sees it, so the status line, the aim and the picture use this shape.
+// - It's mirrored by `seen_from`, `view` and `facing`. That swaps its tapes, but makes it an
+//   ordinary chain that grows upward, so hints, loops, Unjam and dimming are written and proved for
+//   one direction alone. Their answers name no tape, and nothing that does may use this shape.
+// The two jam or close at the same tooth (`mirroring_swaps_and_reverses_the_tapes` in zipper.stet).
 import ./segment { Segment, mirrored }
 import ./zipper { State, Zipper, closes, is_solution }
 
@@ -8,13 +16,22 @@ pub fn End.other(self) -> End {
   if self == :bottom { :top } else { :bottom }
 }
 
-// The top of a zipper is the bottom of the same zipper turned end for end. So whatever is worked
-// out for a chain that grows upward serves for the top too, with each piece turned.
+// A half's segments, or a segment's teeth, in the order that this end's slider comes to them.
+pub fn End.in_order<T: Copy>(self, items: [T]) -> List<T> {
+  if self == :top { items.reversed() } else { items }
+}
+
+// The teeth of this end's half, from its own stop toward the gap.
+pub fn End.zipper(self, half: [Segment]) -> Zipper {
+  if self == :top { Zipper.from_top(half) } else { Zipper(half) }
+}
+
+// A piece as it lies in `view`'s chain, or one from there as it lies in the half.
 pub fn End.facing(self, piece: Segment) -> Segment {
   if self == :top { piece.turned() } else { piece }
 }
 
-// A chain as it looks from this end, where it grows upward.
+// A chain that grows upward from this end, which at the top is its mirror.
 pub fn End.view(self, chain: [Segment]) -> List<Segment> {
   if self == :top { mirrored(chain) } else { chain }
 }
@@ -28,10 +45,7 @@ pub fn Halves.half(self, end: End) -> [Segment] {
 
 pub fn Halves.seen_from(self, end: End) -> List<Segment> { end.view(@half(end)) }
 
-// A half's teeth, from its own stop toward the gap.
-pub fn Halves.zipper(self, end: End) -> Zipper {
-  if end == :bottom { Zipper(@bottom) } else { Zipper.from_top(@top) }
-}
+pub fn Halves.zipper(self, end: End) -> Zipper { end.zipper(@half(end)) }
 
 // Whether the half at this end would be free of jams, with the piece added.
 pub fn Halves.fits(self, end: End, piece: Segment) -> Bool {

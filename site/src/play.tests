@@ -260,13 +260,7 @@ fn expect_game(tab: BrowserTab, game: Game) {
   expect_climb(tab, tapes)
 
   // The view leaves the slider to show a selected segment.
-  if game.selected is not none { return }
-
-  // The top is read as it is before its half turn, which swaps the tapes. stage.tests sees that.
-  expect_picture(
-    tab,
-    if game.is_at_top { Tapes { left: tapes.right, right: tapes.left } } else { tapes },
-  )
+  if game.selected is none { expect_picture(tab, tapes) }
 }
 
 // Takes `count` random steps in a new game of the set, and compares the page with the model after

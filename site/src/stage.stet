@@ -2,48 +2,42 @@
 import ./geometry { Opening, row_height, y_of }
 import ./halves { End }
 import ./motion
-import ./segment { Segment, Side, Tooth }
+import ./segment { Segment, Tooth }
 import ./tape
 import ./teeth
 import ./words
 import ./zipper { Zipper }
 
-// One half, with its own slider. The top is drawn as it's seen from that end, growing upward, and
-// the whole picture is then given half a turn. `selected` counts from the half's own stop, and
-// `preview` is a piece to show faintly, where it would go if it were added.
+// One half, with its own slider. `selected` counts from the half's own stop, and `preview` is a
+// piece to show faintly, where it would go if it were added.
 pub view Stage(end: End, half: [Segment], is_shown: Bool, selected: Size?, preview: Segment?) {
-  live chain = end.view(half)
-  live zipper = Zipper(@chain)
-  live moving = motion.motion(@zipper, selected.map(at => geometry.extent(@chain, at)), is_shown)
+  live pieces = end.in_order(half)
+  live zipper = end.zipper(half)
+  live moving = motion.motion(@zipper, selected.map(at => geometry.extent(@pieces, at)), is_shown)
 
   if is_shown {
     <Drawing
       end={end}
-      chain={@chain}
+      pieces={@pieces}
       zipper={@zipper}
       moving={@moving}
       selected={selected}
-      preview={preview.map(piece => end.facing(piece))}
+      preview={preview}
     />
   }
 }
 
 view Drawing(
   end: End,
-  chain: [Segment],
+  pieces: [Segment],
   zipper: Zipper,
   moving: motion.motion,
   selected: Size?,
   preview: Segment?,
 ) {
-  opening = Opening { slider: moving.height }
+  opening = Opening { slider: moving.height, end }
   camera = moving.camera
   upward = if end == :top { 1.0 } else { -1.0 }
-  label = if end == :top {
-    words.picture_name("The top of the zipper", left: zipper.right.size, right: zipper.left.size)
-  } else {
-    words.picture_name("The zipper", left: zipper.left.size, right: zipper.right.size)
-  }
 
   // The box is far narrower than any window, so its height alone sets the scale.
   <svg
@@ -51,7 +45,7 @@ view Drawing(
     class.turned={end == :top}
     viewBox="-50 {y_of(camera.top())} 100 {camera.span * row_height}"
     role="img"
-    aria-label={label}
+    aria-label={words.picture_name(zipper, end)}
     on.pointermove={moving.pull(upward * event.dy * camera.span / max(event.height, 1.0))}
     on.pointerup={moving.let_go()}
     on.pointercancel={moving.let_go()}
@@ -64,23 +58,23 @@ view Drawing(
       width="600"
       height={camera.span * row_height}
     />
-    if chain.is_empty() and preview is none { <g class="upright"><Tag/></g> }
-    for side in Side.all {
+    if pieces.is_empty() and preview is none { <g class="upright"><Tag/></g> }
+    for side in opening.sides() {
       <tape.Backing side={side} opening={opening} camera={camera}/>
     }
     <tape.Hem height={-2.1} is_top={false}/>
     <Stop height={-1.45}/>
     <tape.Wanted zipper={zipper} opening={opening} camera={camera}/>
-    for side in Side.all {
-      <tape.Sewn side={side} chain={chain} opening={opening} camera={camera} selected={selected}/>
+    for side in opening.sides() {
+      <tape.Sewn side={side} pieces={pieces} opening={opening} camera={camera} selected={selected}/>
     }
     if preview is some(piece) {
       <g class="preview">
-        for side in Side.all {
+        for side in opening.sides() {
           <tape.Sewn
             side={side}
-            chain={chain + [piece]}
-            first={chain.size}
+            pieces={pieces + [piece]}
+            first={pieces.size}
             opening={opening}
             camera={camera}
           />

@@ -105,10 +105,6 @@ test "a turned segment's letter is upside down, on the tapes and in the chain" {
   expect tab.texts(css(".links .turned")) == ["B"]
 }
 
-// The top's picture has had half a turn, so its classes name the opposite tapes.
-const left_at_top = ".right"
-const right_at_top = ".left"
-
 fn middle_of(tab: BrowserTab, selector: Str) -> (F64, F64) {
   box = tab.bounding_boxes(css(selector))[0]
   (box.x + box.width / 2.0, box.y + box.height / 2.0)
@@ -119,16 +115,14 @@ test "the top hangs from its stop as it will lie, and its tail and preview are b
   add_halves(tab, "B bab")
   wait(2s)
   tab.hover("Add C")
-  expect drawn_teeth(tab, ".stage > .sewn{left_at_top}") == "rsr"
-  expect drawn_teeth(tab, ".stage > .sewn{right_at_top}") == "rsrddrsr"
+  expect drawn_teeth(tab, ".stage > .sewn.left") == "rsr"
+  expect drawn_teeth(tab, ".stage > .sewn.right") == "rsrddrsr"
   expect drawn_teeth(tab, ".outline") == "rsrdd" and slider_height(tab) == 3.0
-  expect drawn_teeth(tab, ".preview {left_at_top}") == "srs"
-  expect drawn_teeth(tab, ".preview {right_at_top}") == "dd"
+  expect drawn_teeth(tab, ".preview .left") == "srs"
+  expect drawn_teeth(tab, ".preview .right") == "dd"
 
   (x, y) = middle_of(tab, ".slider > path:first-child")
-  expect middle_of(tab, ".sewn{left_at_top} .patch").0
-    < x
-    < middle_of(tab, ".sewn{right_at_top} .patch").0
+  expect middle_of(tab, ".sewn.left .patch").0 < x < middle_of(tab, ".sewn.right .patch").0
   expect tab.bounding_boxes(css(".outline")).all(box => box.x < x and box.y > y)
   expect tab.bounding_boxes(css(".preview .head")).all(box => box.y > y)
   expect tab.name_of(css(".stage"))

@@ -41,29 +41,35 @@ pub view Hem(height: F64, is_top: Bool) {
   </g>
 }
 
-// The segments' own stretches of tape and their teeth, from the segment at `first` upward.
+// The segments' own stretches of tape and their teeth, from the one at `first` onward. `pieces`
+// count from the half's own stop.
 pub view Sewn(
   side: Side,
-  chain: [Segment],
+  pieces: [Segment],
   opening: Opening,
   camera: Camera,
   first: Int = 0,
   selected: Size? = none,
 ) {
-  for at, stretch in stretches(chain, side) key at {
+  for at, stretch in stretches(pieces, side) key at {
     if at < first or not camera.shows(stretch.from, stretch.to) { continue }
-    piece = chain[at]
+    piece = pieces[at]
     from = F64(stretch.from) + 0.03
     to = F64(stretch.to) - 0.03
     middle = (from + to) / 2.0
 
     <g class="sewn {side.name} dye-{piece.label}" class.selected={selected == at}>
       <polygon class="patch" points={opening.strip(side, from, to, tape_inner, tape_outer)}/>
-      <teeth.Letter piece={piece} x={opening.x_of(side, middle, 45.0)} y={y_of(middle)}/>
-      for i, tooth in piece.run(side) key i {
+      <teeth.Letter
+        label={piece.label}
+        is_upside_down={opening.draws_upside_down(piece)}
+        x={opening.x_of(side, middle, 45.0)}
+        y={y_of(middle)}
+      />
+      for i, tooth in opening.end.in_order(piece.run(side)) key i {
         (x, y) = opening.tooth_at(side, stretch.from + i)
         <g class="tooth" transform="translate({x} {y})">
-          <teeth.Clamped tooth={tooth} side={side}/>
+          <teeth.Clamped tooth={tooth} side={opening.drawn_on(side)}/>
         </g>
       }
     </g>
@@ -92,9 +98,10 @@ pub view Jam(zipper: Zipper, opening: Opening) {
   if zipper.state() is not :jammed(_, _) { return }
 
   (x, y) = opening.tooth_at(:right, zipper.slider)
+  reach = x.abs() + 16.0
 
   <g class="jam" transform="translate(0 {y})">
-    <rect x={-x - 16.0} y="-16" width={2.0 * x + 32.0} height="32" rx="16"/>
+    <rect x={-reach} y="-16" width={2.0 * reach} height="32" rx="16"/>
     <path d="M-5 -5 5 5M5 -5 -5 5"/>
   </g>
 }

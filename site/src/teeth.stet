@@ -1,7 +1,7 @@
 // The drawings of teeth and letters that the whole page shares.
 import ./geometry { outward }
 import ./notation
-import ./segment { Segment, Side, Tooth }
+import ./segment { Label, Side, Tooth }
 import ./words
 
 // A tooth's head, centered on the origin.
@@ -24,13 +24,12 @@ pub view Clamped(tooth: Tooth, side: Side) {
   <Head tooth={tooth}/>
 }
 
-// A turned segment's letter is upside down, as it would be on the real thing.
-pub view Letter(piece: Segment, x: F64, y: F64) {
+pub view Letter(label: Label, is_upside_down: Bool, x: F64, y: F64) {
   <text
     class="letter"
-    transform="translate({x} {y}) rotate({if piece.is_turned { 180 } else { 0 }})"
+    transform="translate({x} {y}) rotate({if is_upside_down { 180 } else { 0 }})"
   >
-    {notation.letter(piece.label)}
+    {notation.letter(label)}
   </text>
 }
 

@@ -6,7 +6,7 @@ import ./meeting { Meeting }
 import ./notation
 import ./search { Verdict }
 import ./segment { Segment, Tooth }
-import ./zipper { State }
+import ./zipper { State, Zipper }
 
 pub fn piece_name(piece: Segment) -> Text {
   letter = notation.letter(piece.label)
@@ -19,7 +19,9 @@ pub fn describe_piece(piece: Segment) -> Text {
   "Left: {teeth_names(piece.left)}. Right: {teeth_names(piece.right)}."
 }
 
-pub fn picture_name(subject: Str, left: Size, right: Size) -> Text {
+pub fn picture_name(zipper: Zipper, end: End) -> Text {
+  subject = if end == :top { "The top of the zipper" } else { "The zipper" }
+  (left, right) = (zipper.left.size, zipper.right.size)
   noun = if left == 1 { "tooth" } else { "teeth" }
   "{subject}, with {left} {noun} on the left and {right} on the right"
 }

@@ -51,7 +51,8 @@ pub fn Zipper.new(chain: [Segment]) -> Zipper {
   Zipper { left, right, slider }
 }
 
-// The chain as a second slider meets it, on its way down from the top stop.
+// The chain as a second slider meets it, on its way down from the top stop. halves.stet says how
+// this differs from the chain's mirror.
 pub fn Zipper.from_top(chain: [Segment]) -> Zipper {
   claim result.left == left_teeth(chain).reversed()
   claim result.right == right_teeth(chain).reversed()

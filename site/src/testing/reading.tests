@@ -17,16 +17,19 @@ pub fn drawn_teeth(tab: BrowserTab, selector: Str) -> Text {
   found.sorted().reversed().map(((_, code)) => code).join("")
 }
 
-// A tooth or an outline on the stage. Its side and its row come from where it's drawn.
+// A tooth or an outline on the stage. Its side and its row come from where it's seen, after
+// any half turn of the picture.
 pub data Mark { side: Text, row: Int, shape: Text }
 
 // Reads the children of `parent` that have this class. It needs no layout, so it's much quicker
 // than `drawn_teeth`.
 pub fn marks(tab: BrowserTab, parent: Str, class: Str) -> List<Mark> {
+  is_turned = tab.count(css(".stage.turned")) == 1
   List.filled_by(tab.count(css("{parent} > {class}")), at => {
     selector = "{parent} > :nth-child({at + 1} of {class})"
     (x, row) = place(tab, selector)
-    Mark { side: if x < 0.0 { "left" } else { "right" }, row, shape: shape_in(tab, selector) }
+    is_on_left = if is_turned { x > 0.0 } else { x < 0.0 }
+    Mark { side: if is_on_left { "left" } else { "right" }, row, shape: shape_in(tab, selector) }
   })
 }
 
