@@ -11,18 +11,12 @@ import ./zipper { State, Zipper }
 // `children` go at its end, for a button that says what to do next.
 pub view Status(zipper: Zipper, end: End, children: view()) {
   state = zipper.state()
-  remark: Text = match state {
-    :empty => "Teeth are read from the {if end == :top { "top down" } else { "bottom up" }}."
-    :open(_, _) => ""
-    :jammed(left, right) => "It's {left.name} against {right.name}."
-    :closed => "All {zipper.slider} pairs of teeth match."
-  }
 
   <Line
     class="reading"
     state={state}
     headline={words.headline(state, zipper.slider, end)}
-    remark={remark}
+    remark={words.remark(state, zipper.slider, end)}
     order="The first is the one at the slider."
   >
     children()

@@ -19,11 +19,17 @@ pub fn describe_piece(piece: Segment) -> Text {
   "Left: {teeth_names(piece.left)}. Right: {teeth_names(piece.right)}."
 }
 
+// `with_noun` would put a comma in a thousand.
+fn tooth_count(count: Size) -> Text {
+  claim result.starts_with("{count} ")
+
+  if count == 1 { "{count} tooth" } else { "{count} teeth" }
+}
+
 pub fn picture_name(zipper: Zipper, end: End) -> Text {
   subject = if end == :top { "The top of the zipper" } else { "The zipper" }
-  (left, right) = (zipper.left.size, zipper.right.size)
-  noun = if left == 1 { "tooth" } else { "teeth" }
-  "{subject}, with {left} {noun} on the left and {right} on the right"
+  left = tooth_count(zipper.left.size)
+  "{subject}, with {left} on the left and {zipper.right.size} on the right"
 }
 
 pub fn headline(state: State, slider: Int, end: End) -> Text {
@@ -34,11 +40,20 @@ pub fn headline(state: State, slider: Int, end: End) -> Text {
 
   match state {
     :empty => "Pick a segment to begin."
-    :open(behind, [_]) => "The {behind.name} tape needs 1 tooth"
-    :open(behind, tail) => "The {behind.name} tape needs {tail.size} teeth"
+    :open(behind, tail) => "The {behind.name} tape needs {tooth_count(tail.size)}"
     :jammed(_, _) if end == :top => "Jammed at tooth {slider + 1} from the top"
     :jammed(_, _) => "Jammed at tooth {slider + 1}"
     :closed => "Zipped!"
+  }
+}
+
+// What goes under the headline. An open zipper has its tail there instead.
+pub fn remark(state: State, slider: Int, end: End) -> Text {
+  match state {
+    :empty => "Teeth are read from the {if end == :top { "top down" } else { "bottom up" }}."
+    :open(_, _) => ""
+    :jammed(left, right) => "It's {left.name} against {right.name}."
+    :closed => "All {slider} pairs of teeth match."
   }
 }
 
@@ -49,9 +64,8 @@ pub fn aim_headline(aim: State, other: End) -> Text {
   }
 
   match aim {
-    :open(behind, [_]) => "To meet the {other.name}: the {behind.name} tape needs 1 tooth"
     :open(behind, tail) =>
-      "To meet the {other.name}: the {behind.name} tape needs {tail.size} teeth"
+      "To meet the {other.name}: the {behind.name} tape needs {tooth_count(tail.size)}"
     :jammed(_, _) => "The {other.name} is jammed."
     :empty => "The {other.name} is empty."
     :closed => "The {other.name} closes by itself."

@@ -10,3 +10,10 @@ test record {
   :undecided, 18        => "Your best: 18"
   :impossible, none     => "This set can never close"
 }
+
+test tooth_count {
+  0    => "0 teeth"
+  1    => "1 tooth"
+  2    => "2 teeth"
+  1200 => "1200 teeth"
+}
