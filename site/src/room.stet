@@ -1,5 +1,5 @@
 // Room that isn't given back.
-import browser
+import ./measured { Dimensions, Measured }
 
 // It stays as tall as its children have been, for as long as its width is the same. If the end of
 // the controls shrank while they were scrolled down to it, all that's above would slide down.
@@ -7,13 +7,10 @@ pub view Room(children: view()) {
   var width = 0.0
   var height = 0.0
 
-  fn measure(element: HTMLElement) {
-    ResizeObserver(_ => {
-      box = element.get_bounding_client_rect()
-      @height = if box.width == @width { max(@height, box.height) } else { box.height }
-      @width = box.width
-    }).observe(element)
+  fn hold(box: Dimensions) {
+    @height = if box.width == @width { max(@height, box.height) } else { box.height }
+    @width = box.width
   }
 
-  <div style.min-height="{@height}px"><div on.mount={measure(element)}>children()</div></div>
+  <div style.min-height="{@height}px"><Measured on.measure={hold(value)}>children()</Measured></div>
 }

@@ -1,7 +1,7 @@
 // Says what stopped the slider, and shows the unmatched tail and the one to aim for.
-import browser
 import widgets/dialog
 import ./halves { End, Halves }
+import ./measured { Measured }
 import ./row
 import ./segment { Tooth }
 import ./teeth
@@ -77,16 +77,9 @@ view Line(state: State, headline: Str, remark: Str = "", order: Str, children: v
 view TailRow(tail: [Tooth], on.more) {
   var places: Size? = none
 
-  fn measure(element: HTMLElement) {
-    ResizeObserver(_ => {
-      box = element.get_bounding_client_rect()
-      @places = row.places(box.width, box.height)
-    }).observe(element)
-  }
-
   split = row.split(tail.size, @places else tail.size)
 
-  <div class="tail" on.mount={measure(element)}>
+  <Measured class="tail" on.measure={@places = row.places(value.width, value.height)}>
     <teeth.Row teeth={tail} shown={split.shown}/>
     if split.hidden > 0 {
       <button
@@ -98,7 +91,7 @@ view TailRow(tail: [Tooth], on.more) {
         "+{split.hidden} more"
       </button>
     }
-  </div>
+  </Measured>
 }
 
 view WholeTail(headline: Str, order: Str, tail: [Tooth], on.close) {

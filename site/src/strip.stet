@@ -5,6 +5,7 @@ import ./game { game }
 import ./halves { End }
 import ./notation
 import ./room { Room }
+import ./undoing { HistoryButton }
 import ./words
 
 pub view Strip(game: game) {
@@ -27,25 +28,18 @@ pub view Strip(game: game) {
       <button disabled={game.target is none} data-tip="Remove {target}" on.click={game.remove()}>
         <Icon name={icons.scissors}/>"Remove"
       </button>
-      // `disabled` would take the focus away when the steps run out.
-      <button
-        class="ghost icon end"
-        aria-label="Undo"
-        data-tip="Undo"
-        aria-disabled={not game.can_undo}
+      <HistoryButton
+        class="ghost end"
+        direction={:undo}
+        has_step={game.can_undo}
         on.click={game.undo()}
-      >
-        <Icon name={icons.undo_2}/>
-      </button>
-      <button
-        class="ghost icon"
-        aria-label="Redo"
-        data-tip="Redo"
-        aria-disabled={not game.can_redo}
+      />
+      <HistoryButton
+        class="ghost"
+        direction={:redo}
+        has_step={game.can_redo}
         on.click={game.redo()}
-      >
-        <Icon name={icons.redo_2}/>
-      </button>
+      />
       <button
         class="ghost icon"
         aria-label="Start over"

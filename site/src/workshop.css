@@ -11,7 +11,7 @@
 
 header, .findings { display: flex; flex-wrap: wrap; align-items: center; justify-content: space-between; gap: 0.8rem; }
 header > :first-child { color: #fff8ea; }
-header button { background: var(--paper); }
+header :global(button) { background: var(--paper); }
 h1 { font-size: 2.1rem; }
 h1, h2, p { margin: 0; color: inherit; }
 p { margin-top: 0.25rem; }

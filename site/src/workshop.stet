@@ -10,6 +10,7 @@ import ./puzzle { Puzzle }
 import ./saved
 import ./segment { Label, most_segments }
 import ./sketch { Sketch }
+import ./undoing { HistoryButton }
 import ./words
 
 const new_sketch = Sketch { left: [:square], right: [:round, :diamond] }
@@ -23,24 +24,16 @@ pub view Workshop(sketches: [Sketch]) {
         <p>"Design a set of your own. Click a tooth to change its shape."</p>
       </div>
       <div class="buttons">
-        <button
-          class="icon"
-          aria-label="Undo"
-          data-tip="Undo"
-          aria-disabled={not designs.can_undo(sketches)}
+        <HistoryButton
+          direction={:undo}
+          has_step={designs.can_undo(sketches)}
           on.click={designs.undo(sketches)}
-        >
-          <Icon name={icons.undo_2}/>
-        </button>
-        <button
-          class="icon"
-          aria-label="Redo"
-          data-tip="Redo"
-          aria-disabled={not designs.can_redo(sketches)}
+        />
+        <HistoryButton
+          direction={:redo}
+          has_step={designs.can_redo(sketches)}
           on.click={designs.redo(sketches)}
-        >
-          <Icon name={icons.redo_2}/>
-        </button>
+        />
         <button
           on.click={
             invented = sketch.invent(Random.below(1 << 48))
