@@ -1,4 +1,5 @@
-// The controls for working from both ends, which lie on the cloth beside the zipper.
+// The controls for working from both ends: the panel, and Join's offer. They lie on the cloth or
+// make a bar under the picture, by the layout.
 import ./game { game }
 import ./words
 

@@ -1,6 +1,7 @@
 // Moves the slider and the camera, a frame at a time.
 import ./camera { Camera, Fit }
 import ./geometry { Stretch }
+import ./layout
 import ./sound
 import ./zipper { Zipper }
 
@@ -8,7 +9,7 @@ import ./zipper { Zipper }
 pub const overrun = 1.45
 
 fn fit_for_window() -> Fit {
-  if Window.matches_media("(max-width: 52rem), (max-height: 32rem)") { :tight } else { :roomy }
+  if layout.is_compact() { :tight } else { :roomy }
 }
 
 // A slider that isn't shown keeps up in silence, so that it's in its place when the player comes.

@@ -1,9 +1,3 @@
-.play {
-  display: grid;
-  grid-template: "scene heading" auto "scene controls" minmax(0, 1fr) "ends controls" auto / minmax(0, 1fr) min(28rem, 58%);
-  min-height: 0;
-}
-
 .scene { grid-area: scene; container-type: inline-size; position: relative; min-height: 0; overflow: clip; background: #17151c; }
 
 /* The cloth darkens toward the edges, which draws the eye to the zipper. */
@@ -37,7 +31,7 @@ h1 { font-size: 1.7rem; }
   grid-template-columns: minmax(0, 1fr);
   grid-auto-rows: max-content;
   align-content: start;
-  gap: 0.8rem;
+  gap: var(--controls-gap);
   padding: 0.4rem 1.4rem 1.2rem;
   overflow-y: auto;
 }
@@ -74,30 +68,4 @@ h1 { font-size: 1.7rem; }
 
 @keyframes sew-on {
   from { opacity: 0; scale: 1.8; rotate: -20deg; }
-}
-
-/* On a narrow screen the zipper goes above the controls, and stays in view while they scroll. */
-@media (max-width: 52rem) and (orientation: portrait) {
-  /* The picture is tall enough for the panel, with a touch screen's buttons. The slider grows with
-     it, so in a very tall window the controls take the height that would bring it under Join. */
-  .play {
-    --controls: max(21rem, 100% + 27rem - 240vw);
-    grid-template: "heading" auto "scene" minmax(12.7rem, 1fr) "controls" minmax(0, var(--controls)) / minmax(0, 1fr);
-  }
-
-  /* The aim's room comes out of the picture, so the buttons below it stay where they are. */
-  .play:has(:global(.aim)) { grid-template-rows: auto minmax(9.4rem, 1fr) minmax(0, calc(var(--controls) + 3.3rem)); }
-  .heading { padding: 0.45rem 0.8rem; gap: 0 0.6rem; }
-  h1 { font-size: 1.25rem; }
-  .number { font-size: 0.9rem; }
-  .record, .advice { font-size: 0.8rem; }
-  .controls { gap: 0.5rem; padding: 0.55rem 0.8rem 0.8rem; }
-}
-
-/* On a phone that's held sideways, the heading gives up its room to the segments. */
-@media (max-height: 32rem) and (orientation: landscape) {
-  .heading { padding-block: 0.3rem 0; }
-  h1 { font-size: 1.15rem; }
-  .advice:not(:has(a)) { display: none; }
-  .controls { gap: 0.5rem; }
 }

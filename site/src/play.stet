@@ -7,6 +7,7 @@ import ./ends { Ends }
 import ./frame { Frame }
 import ./game { game }
 import ./halves { End }
+import ./layout { Layout }
 import ./notation
 import ./puzzle { Garment, Puzzle, advice }
 import ./saved
@@ -51,7 +52,7 @@ pub view Play(puzzle: Puzzle) {
 view Table(puzzle: Puzzle, game: game) {
   var pointed_at: Segment? = none
 
-  <main class="play cloth-{puzzle.garment?.name else "homemade"}">
+  <Layout class="cloth-{puzzle.garment?.name else "homemade"}">
     <div class="scene">
       for end in End.all {
         <Stage
@@ -94,7 +95,7 @@ view Table(puzzle: Puzzle, game: game) {
       <Strip game={game}/>
     </div>
     <Ends game={game}/>
-  </main>
+  </Layout>
 }
 
 view Onward(next: Garment?, takes_focus: Bool) {

@@ -16,8 +16,8 @@
 [role="status"] > span { font-size: 0.875rem; color: var(--muted-foreground); }
 .reading > :global(:is(a, button)) { flex: none; }
 
-/* Its teeth line up under those of the status line. */
-.aim { display: flex; align-items: center; min-height: 3.1rem; margin-top: -0.3rem; padding-inline: calc(0.9rem + 1px); border-radius: 0.7rem; background: #8881; }
+/* Its teeth line up under those of the status line. layout.css has its height, to make room for it. */
+.aim { display: flex; align-items: center; min-height: var(--aim-height); margin-top: calc(-1 * var(--aim-lift)); padding-inline: calc(0.9rem + 1px); border-radius: 0.7rem; background: #8881; }
 .aim strong { font-size: 0.8rem; font-weight: 500; line-height: 1.1rem; }
 
 .jammed { border-color: #d33; background: #dd333318; }
@@ -49,8 +49,4 @@ h2 { margin: 0; font-size: 1.15rem; }
 @container (width < 18.5rem) {
   .reading:is(.jammed, .closed) span { font-size: 0.75rem; }
   .aim [role="status"] { min-height: 3.8rem; align-content: center; }
-}
-
-@media (max-width: 52rem), (max-height: 32rem) {
-  .reading { min-height: 3.6rem; padding-block: 0.15rem; }
 }

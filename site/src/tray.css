@@ -28,23 +28,6 @@
 svg { width: 100%; max-width: 5.6rem; height: auto; }
 .patch { fill: var(--dye); }
 
-/* Where room is short, the pieces stand in rows, with each one's turned self beside it. The columns
-   come in twos, so that no row ends between a pair. */
-@media (max-width: 52rem), (max-height: 32rem) {
-  .tray {
-    --column: minmax(max(3rem, var(--share, 0%)), 1fr);
-    grid-auto-flow: row;
-    grid-template: none / repeat(auto-fit, var(--column) var(--column));
-    gap: 0.25rem;
-  }
-
-  .tray:has(> :nth-child(8)) { --share: 22%; }
-  .tray:has(> :nth-child(10)) { --share: 15%; }
-  .piece { padding: 0.4rem 0.1rem 0.2rem; }
-  .piece svg { max-height: 3.8rem; }
-  .piece small { font-size: 0.7rem; }
-}
-
 @media (min-width: 80rem) and (min-height: 50rem) {
   .piece svg { max-width: 6.4rem; }
 }
