@@ -1,6 +1,9 @@
 // Everything fits, and nothing is covered, from a small phone upward.
 import test_tabs { BoundingBox, BrowserTab, css, open_tab, role, wait }
-import ./testing/boxes { expect_clear_of, expect_clear_of_each_other, expect_in_view, is_within, is_within_sideways, window_box }
+import ./testing/boxes {
+  expect_clear_of, expect_clear_of_each_other, expect_in_view, is_within, is_within_sideways,
+  window_box,
+}
 import ./testing/devices { open_muted, open_muted_window, windows }
 import ./testing/moves { add_chain, add_halves, scroll_to_end, tap_spot }
 import ./testing/reading { listed_chain, listed_halves, row_of_teeth }

@@ -4,7 +4,10 @@ import test_tabs { BrowserTab, css, open_tab, wait }
 import ./model { Game, Tapes, letters_of, shape_name }
 import ./testing/devices { open_muted }
 import ./testing/moves { add_chain, piece_name }
-import ./testing/reading { Mark, chosen_end, hidden_teeth, listed_halves, marked_letters, marks, place, row_of_teeth, slider_height }
+import ./testing/reading {
+  Mark, chosen_end, hidden_teeth, listed_halves, marked_letters, marks, place, row_of_teeth,
+  slider_height,
+}
 
 with test_tabs
 
