@@ -57,6 +57,7 @@ pub helper game(puzzle: Puzzle) {
   // Whether the button that leads on to the next puzzle takes the focus. It does when the puzzle
   // opens closed, and at the step that closes it, but not at one that only keeps it closed.
   pub var onward_takes_focus = @is_closed
+  var was_closed = @is_closed
 
   pub fn go_to(wanted: End) {
     reached: End = if @is_closed { :bottom } else { wanted }
@@ -66,13 +67,12 @@ pub helper game(puzzle: Puzzle) {
     @tip = none
   }
 
-  // Every step ends here, once it's in the history. `at` is the end to leave the player at.
-  fn arrive(take step: Step, cause: Cause, take at: End) {
-    was_closed = copy @is_closed
-    @latest = step
+  // Every step ends here, once its board is in place. `at` is the end to leave the player at.
+  fn finish_step(cause: Cause, take at: End) {
     @tip = none
     if not cause.keeps_pick { @selected_id = none }
-    @onward_takes_focus = cause.win_takes_focus and @is_closed and not was_closed
+    @onward_takes_focus = cause.win_takes_focus and @is_closed and not @was_closed
+    @was_closed = @is_closed
     go_to(at)
     if cause.saves_and_sounds {
       saved.record(puzzle, @halves, at)
@@ -80,11 +80,12 @@ pub helper game(puzzle: Puzzle) {
     }
   }
 
+  fn push_step(take step: Step) { @history.record(replace(edit @latest, step)) }
+
   // An edit that changes nothing gives Undo nothing to take back, but is otherwise like any other.
   fn edit_to(take next: Board, cause: Cause) {
-    if next == @board { return arrive(@latest, cause, @end) }
-    @history.record(@latest)
-    arrive(Step { board: next, made_at: @end }, cause, @end)
+    if next != @board { push_step(Step { board: next, made_at: @end }) }
+    finish_step(cause, @end)
   }
 
   fn change(change: Change) {
@@ -93,13 +94,12 @@ pub helper game(puzzle: Puzzle) {
   }
 
   pub fn undo() {
-    var earlier = @latest
-    if @history.undo(edit earlier) { arrive(earlier, :undo_or_redo, @latest.made_at) }
+    made_at = copy @latest.made_at
+    if @history.undo(edit @latest) { finish_step(:undo_or_redo, made_at) }
   }
 
   pub fn redo() {
-    var later = @latest
-    if @history.redo(edit later) { arrive(later, :undo_or_redo, later.made_at) }
+    if @history.redo(edit @latest) { finish_step(:undo_or_redo, @latest.made_at) }
   }
 
   // Another tab may be playing this puzzle too. What it does is a step here, which Undo can take
@@ -109,9 +109,9 @@ pub helper game(puzzle: Puzzle) {
 
     theirs = saved_halves(puzzle)
     if theirs == @halves { return }
-    step = Step { board: Board(puzzle.segments, theirs), made_at: saved.progress.made_at(puzzle) }
-    @history.record(@latest)
-    arrive(step, :another_tab, @end)
+    made_at = saved.progress.made_at(puzzle)
+    push_step(Step { board: Board(puzzle.segments, theirs), made_at })
+    finish_step(:another_tab, @end)
   }
 
   // A closed zipper takes no more, so that one click too many can't open it again.
